@@ -1,0 +1,23 @@
+# Notes
+
+## Open questions about the spec
+
+- The spec names no wire format. This server speaks one JSON object per line, with calls modeled on
+  the Debug Adapter Protocol's, but it isn't that protocol.
+- The spec doesn't say whether threads share data. Here they share the script's globals, and a stop
+  holds up only the thread that stopped. So the moment at which a thread is run or paused can change
+  the outcome of a script that has a race. Inspecting can't.
+- The spec doesn't say who may connect. There is no sign-in: each connection has its own script and
+  threads, and a script can reach nothing outside them.
+
+## Rules that must always hold
+
+1. Stepping over a call never stops inside it, unless a breakpoint, an error or a pause intervenes.
+2. A variable handle is refused once its thread resumes, and never works again.
+3. Inspecting values never changes what the script computes.
+4. Every call is answered exactly once. A run call stays open until its thread stops, and then says
+   where and why.
+5. A thread stops at a breakpoint whenever it gets there with the condition true, and never for a
+   condition that is false.
+6. No script, even one that never ends, keeps my other calls from being answered or my other threads
+   from running.
