@@ -1,0 +1,130 @@
+// Runs one thread's code, from each place where it could stop to the next.
+import ./code { Function, Functions, Variable }
+import ./evaluation { Operands }
+import ./globals { Globals }
+import ./operators { truth_of, with_part }
+import ./value { ScriptError, Value }
+
+const max_call_depth = 1000
+const max_total_size = 200_000
+
+// A call that's in progress.
+pub type Frame {
+  pub readonly function: Frozen<Function>,
+  pub readonly line: Int,
+  pub readonly locals: List<Value>,
+  next: Size = 0,  // The position of the next instruction.
+  operands: Operands = Operands.new(),
+  callers_size: Int = 0,  // The size of the values that the frames below this one hold.
+}
+
+// The innermost call comes last.
+pub type CallStack { pub readonly frames: List<Frame> }
+
+// The places where a thread can stop: before a statement, or in a caller that a call has just
+// returned to.
+pub type Arrival = statement | back_in_caller
+
+pub type Progress = arrived(Arrival) | finished(Value)
+
+// The new stack is at its function's header, before the first statement.
+pub fn CallStack.new(take function: Frozen<Function>, take arguments: List<Value>) -> CallStack {
+  require arguments.size == function.parameter_count
+
+  frame = Frame { line: function.line, function, locals: arguments }
+  frame.check_size()
+  CallStack { frames: [frame] }
+}
+
+pub fn CallStack.depth(self) -> Size { @frames.size }
+
+pub fn CallStack.top(self) -> edit Frame { @frames[@frames.size - 1] }
+
+// Runs to the next place where the thread could stop. That's never far, since every loop and every
+// function begins with a statement. After a failure, the frames show where it happened.
+pub fn CallStack.advance(
+  edit self,
+  functions: Functions,
+  edit globals: Globals,
+  edit printed: List<Text>,
+) -> Progress fails ScriptError {
+  loop {
+    match @top().run(edit globals, edit printed) {
+      :statement => return :arrived(:statement)
+      :call(name, arguments) => @enter(functions[name], arguments)
+      :leave(returned) => {
+        if @frames.size == 1 { return :finished(returned) }
+        @frames.truncate(@frames.size - 1)
+        @top().operands.push(returned)
+        return :arrived(:back_in_caller)
+      }
+    }
+  }
+}
+
+fn CallStack.enter(edit self, take function: Frozen<Function>, take arguments: List<Value>) {
+  if @frames.size >= max_call_depth {
+    fail ScriptError { message: "calls are nested more than {max_call_depth} deep" }
+  }
+
+  callers_size = @top().total_size()
+  frame = Frame { line: function.line, function, locals: arguments, callers_size }
+  frame.check_size()
+  @frames.push(frame)
+}
+
+// Why a frame can't go on by itself.
+type Handover = statement | call(Text, List<Value>) | leave(Value)
+
+fn Frame.run(edit self, edit globals: Globals, edit printed: List<Text>) -> Handover {
+  function = copy @function
+  loop {
+    instruction = function.code[@next]
+    @next += 1
+    match instruction {
+      :compute(operation) => @next += @operands.apply(operation, @locals, globals.values)
+      :call(name, argument_count) => return :call(name, @operands.pop_many(argument_count))
+      :statement(line, local_count) => {
+        @line = line
+        @locals.truncate(local_count)
+        return :statement
+      }
+      :declare => {
+        @locals.push(@operands.pop())
+        @check_size()
+      }
+      :store(variable, path_size) => @store(variable, path_size, edit globals)
+      :discard => _ = @operands.pop()
+      :jump(target) => @next = target
+      :jump_unless(target) => if not truth_of(@operands.pop()) { @next = target }
+      :print => printed.push(@operands.pop().printed())
+      :raise => fail ScriptError { message: @operands.pop().printed() }
+      :leave => return :leave(@operands.pop())
+    }
+  }
+}
+
+fn Frame.store(edit self, variable: Variable, path_size: Size, edit globals: Globals) {
+  part = @operands.pop()
+  path = @operands.pop_many(path_size)
+  match variable {
+    :global(slot) => globals.set(slot, with_part(globals.values[slot], path, part))
+    :local(slot) => {
+      @locals[slot] = with_part(@locals[slot], path, part)
+      @check_size()
+    }
+  }
+}
+
+// The size of the values that this frame and those below it hold.
+fn Frame.total_size(self) -> Int {
+  @callers_size
+    + @locals.sum(local => local.size())
+    + @operands.values.sum(operand => operand.size())
+}
+
+fn Frame.check_size(self) {
+  if @total_size() > max_total_size {
+    fail ScriptError { message: "the size of this thread's values is over {max_total_size}" }
+  }
+}
