@@ -1,7 +1,18 @@
 // Why a call was turned down. A refused call changes nothing.
 import json { Json }
 
-pub type Code = bad_request | server_full
+pub type Code =
+  | bad_request
+  | server_full
+  | over_limit
+  | compile_error
+  | evaluation_error
+  | unknown_function
+  | unknown_thread
+  | thread_ended
+  | thread_running
+  | thread_failed
 
-pub data Refusal { code: Code, message: Text }
+// `line` is the line of a script that doesn't compile.
+pub data Refusal { code: Code, message: Text, line: Int? = none }
 pub Refusal is Json

@@ -1,0 +1,126 @@
+// A loaded script and its threads. This is everything that decides what the script computes.
+import ./call_stack { CallStack }
+import ./compiler { Script, compile }
+import ./protocol { CallId }
+import ./refusal { Refusal }
+import ./thread { Status, Thread, ThreadId }
+import ./value { Value }
+
+const max_source_size = 64 << 10
+const max_threads = 32
+
+// Something that the client has to be told. `run_ended` is the answer to a run call.
+pub type Notice = output(ThreadId, Text) | run_ended(CallId, Status)
+
+pub type Debugger {
+  pub readonly script: Script = Script {},
+  pub readonly threads: Map<ThreadId, Thread> = Map(),  // In order of id, without those that ended.
+  next_id: ThreadId = 1,
+  last_to_run: ThreadId = 0,
+  notices: List<Notice> = [],
+}
+
+pub fn Debugger.new() -> Debugger { Debugger {} }
+
+pub fn Debugger.take_notices(edit self) -> List<Notice> { replace(edit @notices, []) }
+
+// Replaces the script, and kills the threads of the old one.
+pub fn Debugger.load(edit self, source: Str) fails Refusal {
+  if source.size > max_source_size {
+    fail Refusal { code: :over_limit, message: "a script is at most {max_source_size} bytes" }
+  }
+
+  script = compile(source) catch e {
+    fail Refusal { code: :compile_error, message: e.message, line: e.line }
+  }
+
+  for id in @threads.keys() { _ = @kill(id) }
+  @script = script
+}
+
+// Makes a thread that's stopped at the entry of a function.
+pub fn Debugger.start(edit self, name: Str, take arguments: List<Value>) -> Status fails Refusal {
+  function = @script.functions.get(name)
+    else fail Refusal { code: :unknown_function, message: "the script has no such function" }
+  if function.argument_mismatch(arguments.size) is some(message) {
+    fail Refusal { code: :bad_request, message }
+  }
+
+  if @threads.size >= max_threads {
+    fail Refusal { code: :over_limit, message: "a session has at most {max_threads} threads" }
+  }
+
+  stack = CallStack.new(function, arguments) catch e {
+    fail Refusal { code: :over_limit, message: e.message }
+  }
+
+  id = @next_id
+  @next_id += 1
+  @threads[id] = Thread.new(id, stack)
+  @threads[id].status()
+}
+
+pub fn Debugger.require_thread(self, id: ThreadId) fails Refusal {
+  if @threads.has(id) { return }
+  if 1 <= id < @next_id {
+    fail Refusal { code: :thread_ended, message: "thread {id} has ended" }
+  }
+
+  fail Refusal { code: :unknown_thread, message: "there is no thread {id}" }
+}
+
+// The call stays open until a notice answers it.
+pub fn Debugger.resume(edit self, id: ThreadId, call: CallId) fails Refusal {
+  @require_thread(id)
+  @threads[id].resume(call)
+}
+
+pub fn Debugger.pause(edit self, id: ThreadId) -> Status fails Refusal {
+  @require_thread(id)
+  open_call = @threads[id].open_call()
+  @threads[id].pause()
+  @report(id, open_call)
+}
+
+pub fn Debugger.kill(edit self, id: ThreadId) -> Status fails Refusal {
+  @require_thread(id)
+  open_call = @threads[id].open_call()
+  @threads[id].kill()
+  @report(id, open_call)
+}
+
+pub fn Debugger.is_busy(self) -> Bool { @next_to_run() is not none }
+
+// Takes the next running thread to the next place where it could stop. Threads take turns in the
+// order of their ids, so the clock has no say in how they interleave.
+pub fn Debugger.take_turn(edit self) {
+  id = @next_to_run() else return
+  @last_to_run = id
+  edit current = @threads[id]
+  open_call = current.open_call()
+  var printed = List<Text>()
+  current.advance(@script.functions, edit @script.globals, edit printed)
+  is_running = current.state is :running(_)
+  for text in take printed { @notices.push(:output(id, text)) }
+  if not is_running { _ = @report(id, open_call) }
+}
+
+fn Debugger.next_to_run(self) -> ThreadId? {
+  var first: ThreadId? = none
+  for id, candidate in @threads {
+    if candidate.state is not :running(_) { continue }
+    if id > @last_to_run { return id }
+    if first is none { first = id }
+  }
+
+  first
+}
+
+// For a thread that isn't running: answers the call that was running it, if there was one, and
+// forgets the thread if it has ended.
+fn Debugger.report(edit self, id: ThreadId, open_call: CallId?) -> Status {
+  status = @threads[id].status()
+  if open_call is some(call) { @notices.push(:run_ended(call, status)) }
+  if @threads[id].has_ended() { @threads.retain((other, _) => other != id) }
+  status
+}

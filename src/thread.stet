@@ -1,0 +1,102 @@
+// One script thread: whether it's running, and when it stops.
+import json { Json }
+import ./call_stack { CallStack }
+import ./code { Functions }
+import ./globals { Globals }
+import ./protocol { CallId }
+import ./refusal { Refusal }
+import ./value { Value }
+
+pub type ThreadId = Int
+
+pub type Reason = entry | pause | error
+
+// A run call, which is open for as long as its thread is running.
+pub data Run { call: CallId }
+
+pub type State = running(Run) | stopped(reason: Reason, message: Text?) | finished(Value) | killed
+
+pub type Thread {
+  pub readonly id: ThreadId,
+  pub readonly stack: CallStack,
+  pub readonly state: State = :stopped(:entry, none),
+}
+
+pub fn Thread.new(id: ThreadId, take stack: CallStack) -> Thread { Thread { id, stack } }
+
+pub fn Thread.open_call(self) -> CallId? {
+  if @state is :running(run) { run.call } else { none }
+}
+
+pub fn Thread.has_ended(self) -> Bool { @state is :finished(_) | :killed }
+
+pub fn Thread.require_stopped(self) fails Refusal {
+  if @state is not :stopped(_, _) {
+    fail Refusal { code: :thread_running, message: "thread {@id} is running" }
+  }
+}
+
+pub fn Thread.resume(edit self, call: CallId) fails Refusal {
+  @require_stopped()
+  if @state is :stopped(:error, _) {
+    fail Refusal { code: :thread_failed, message: "thread {@id} can't go on after its error" }
+  }
+
+  @state = :running(Run { call })
+}
+
+// Between calls of `advance`, a thread is always at a place where it can stop. One that has stopped
+// already keeps its reason.
+pub fn Thread.pause(edit self) {
+  if @state is :running(_) { @state = :stopped(:pause, none) }
+}
+
+pub fn Thread.kill(edit self) { @state = :killed }
+
+// Runs to the next place where the thread could stop, and decides whether it does.
+pub fn Thread.advance(
+  edit self,
+  functions: Functions,
+  edit globals: Globals,
+  edit printed: List<Text>,
+) {
+  require @state is :running(_)
+
+  progress = @stack.advance(functions, edit globals, edit printed) catch e {
+    @state = :stopped(:error, e.message)
+    return
+  }
+
+  if progress is :finished(returned) { @state = :finished(returned) }
+}
+
+pub type Phase = running | stopped | finished | killed
+
+// What the client is told about a thread.
+pub data Status {
+  thread: ThreadId,
+  state: Phase,
+  reason: Reason? = none,
+  function: Text? = none,
+  line: Int? = none,
+  message: Text? = none,
+  value: Text? = none,
+}
+
+pub Status is Json
+
+pub fn Thread.status(self) -> Status {
+  match @state {
+    :running(_) => Status { thread: @id, state: :running }
+    :stopped(reason, message) => Status {
+      thread: @id,
+      state: :stopped,
+      reason,
+      function: @stack.top().function.name,
+      line: @stack.top().line,
+      message,
+    }
+    :finished(returned) => Status { thread: @id, state: :finished, value: returned.preview() }
+    :killed => Status { thread: @id, state: :killed }
+  }
+}
