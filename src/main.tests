@@ -1,4 +1,6 @@
 // These tests run the real main on a simulated network and clock.
+import json
+import tasks
 import server/scenarios { checkpoint, send_sigterm, wait, write_bytes }
 
 with scenarios
@@ -9,12 +11,75 @@ fn with_server(scenario: fn()) {
 
 // Sends lines on the named connection, which stays open, and returns those that come back.
 fn send(connection: Str, lines: [Str]) -> List<Text> {
-  reply = write_bytes(connection, lines.map(line => "{line}\n").join(""), 200ms)
+  reply = write_bytes(connection, lines.map(line => "{line}\n").join(""), 20ms)
   reply.bytes().utf8_lossy().lines().map(line => "{line}")
 }
 
 const hello = `{"id":1,"call":"hello"}`
 const hello_reply = `{"id":1,"result":{"protocol":1}}`
+
+const script = `
+  let is_open = false
+  fn wait_at_gate(name) {
+    while not is_open {
+    }
+    print name + " is through"
+    return [name]
+  }
+  fn open_gate() {
+    is_open = true
+  }
+  `
+
+// Loads the script, and leaves thread 1 spinning at the gate, with call 10 open.
+fn start_waiting(connection: Str) {
+  replies = send(connection, [
+    `{"id":1,"call":"load","source":` + json.quote(script) + "}",
+    `{"id":2,"call":"start","function":"wait_at_gate","args":["\"ann\""]}`,
+    `{"id":10,"call":"run","thread":1}`,
+  ])
+  expect replies == [
+    `{"id":1,"result":{"functions":["wait_at_gate","open_gate"],"lines":[3,5,6,7,9,10]}}`,
+    `{"id":2,"result":{"thread":1,"state":"stopped","reason":"entry","function":"wait_at_gate","line":2}}`,
+  ]
+}
+
+test "a run call stays open while other calls are answered" {
+  with_server(() => {
+    start_waiting("a")
+    expect send("a", [`{"id":3,"call":"threads"}`])
+      == [`{"id":3,"result":{"threads":[{"thread":1,"state":"running"}]}}`]
+
+    _ = send("a", [`{"id":4,"call":"start","function":"open_gate"}`])
+    expect send("a", [`{"id":20,"call":"run","thread":2}`]) == [
+      `{"id":20,"result":{"thread":2,"state":"finished","value":"nil"}}`,
+      `{"event":"output","thread":1,"text":"ann is through"}`,
+      `{"id":10,"result":{"thread":1,"state":"finished","value":"[\"ann\"]"}}`,
+    ]
+  })
+}
+
+test "a pause ends the run call, even if it arrives in pieces" {
+  with_server(() => {
+    start_waiting("a")
+    expect write_bytes("a", `{"id":3,"call":`, 20ms).bytes().is_empty()
+    stop = `{"thread":1,"state":"stopped","reason":"pause","function":"wait_at_gate","line":3}`
+    expect send("a", [`"pause","thread":1}`])
+      == [`{"id":10,"result":` + stop + "}", `{"id":3,"result":` + stop + "}"]
+  })
+}
+
+test "sessions that run at the same time don't see each other" {
+  with_server(() => {
+    tasks.each_index(2, i => start_waiting("client-{i}"))
+    opening = [`{"id":4,"call":"start","function":"open_gate"}`, `{"id":5,"call":"run","thread":2}`]
+    expect send("client-0", opening).size == 4
+    expect send("client-1", [`{"id":3,"call":"kill","thread":1}`]) == [
+      `{"id":10,"result":{"thread":1,"state":"killed"}}`,
+      `{"id":3,"result":{"thread":1,"state":"killed"}}`,
+    ]
+  })
+}
 
 test "a bad call is refused, and the connection carries on" {
   with_server(() => {
@@ -44,8 +109,9 @@ test "a silent client keeps its session" {
   })
 }
 
-test "a shutdown doesn't wait for an idle client" {
+test "a shutdown doesn't wait for an idle client or a running thread" {
   with_server(() => {
+    start_waiting("b")
     expect send("a", [hello]) == [hello_reply]
     since = checkpoint()
     send_sigterm()

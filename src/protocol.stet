@@ -1,15 +1,35 @@
 // The wire format. Each message is one JSON object on a line of its own.
+import format
 import json { Json }
 import ./refusal { Refusal }
+import ./thread { ThreadId }
 
 pub const version = 1
 
 // The client chooses an id for each call, and the reply repeats it.
 pub type CallId = Int
 
-pub type Call = hello
+const max_expression_size = 1000
 
-data Request is Json { id: CallId, call: Call }
+pub type Call =
+  | hello
+  | load(Load)
+  | start(Start)
+  | run(OfThread)
+  | pause(OfThread)
+  | kill(OfThread)
+  | threads
+
+pub Call is Json { tag = :member("call") }
+
+pub data Load { source: Text }
+pub data OfThread { thread: ThreadId }
+
+// Each argument is an expression.
+pub data Start { function: Text, args: List<Text> = [] }
+  where args.sum(argument => argument.size) <= max_expression_size
+
+data Request is Json { id: CallId, body: format.Flat<Call> }
 
 // Returns none if the line isn't a JSON object with an id, so that no reply could name it.
 pub fn read_id(line: [u8]) -> CallId? { (try json.parse_object(line)).at("id").as_int() }
@@ -19,11 +39,15 @@ pub fn read_call(line: [u8]) -> Call fails Refusal {
     fail Refusal { code: :bad_request, message: "{e}" }
   }
 
-  request.call
+  request.body.value
 }
 
-pub fn result_line(id: CallId, take result: json.Writer) -> Text {
-  json.object().int("id", id).object("result", result).finish() + "\n"
+pub fn result_line(id: CallId, result: json.RawJson) -> Text {
+  json.object().int("id", id).json("result", result).finish() + "\n"
+}
+
+pub fn output_line(id: ThreadId, text: Str) -> Text {
+  json.object().text("event", "output").int("thread", id).text("text", text).finish() + "\n"
 }
 
 // The id is none for an error that ends the connection.

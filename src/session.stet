@@ -1,25 +1,68 @@
 // One client's debugging session: it turns calls into replies, and never waits.
-import json
+import json { RawJson }
+import ./debugger { Debugger }
 import ./protocol { Call, CallId }
+import ./refusal { Refusal }
+import ./watch { evaluate_once }
 
-pub type Session { outgoing: Text = "" }
+pub type Session { debugger: Debugger = Debugger.new(), outgoing: Text = "" }
 
 pub fn Session.new() -> Session { Session {} }
 
 // Carries out the call on a line of input.
 pub fn Session.receive(edit self, id: CallId, line: [u8]) {
-  @perform(id, protocol.read_call(line)) catch refusal {
-    @outgoing.add(protocol.error_line(id, refusal))
+  result = @perform(id, protocol.read_call(line)) catch refusal {
+    return @outgoing.add(protocol.error_line(id, refusal))
   }
+
+  @add_notices()
+  if result is some(body) { @outgoing.add(protocol.result_line(id, body)) }
+}
+
+pub fn Session.is_busy(self) -> Bool { @debugger.is_busy() }
+
+pub fn Session.take_turn(edit self) {
+  @debugger.take_turn()
+  @add_notices()
 }
 
 // Returns the lines that the client hasn't been sent yet.
 pub fn Session.take_outgoing(edit self) -> Text { replace(edit @outgoing, "") }
 
-fn Session.perform(edit self, id: CallId, call: Call) {
-  result = match call {
-    :hello => json.object().int("protocol", protocol.version)
+fn Session.add_notices(edit self) {
+  for notice in @debugger.take_notices() {
+    @outgoing.add(match notice {
+      :output(id, text) => protocol.output_line(id, text)
+      :run_ended(call, status) => protocol.result_line(call, json.encode_raw(status))
+    })
   }
+}
 
-  @outgoing.add(protocol.result_line(id, result))
+// Returns the call's result, or none if the call stays open.
+fn Session.perform(edit self, id: CallId, call: Call) -> RawJson? fails Refusal {
+  match call {
+    :hello => json.object().int("protocol", protocol.version).finish_raw()
+    :load(load) => @load(load.source)
+    :start(start) => {
+      arguments = start.args.map(source => evaluate_once(source, [], [], @debugger.script.globals))
+      json.encode_raw(@debugger.start(start.function, arguments))
+    }
+    :run(run) => {
+      @debugger.resume(run.thread, id)
+      none
+    }
+    :pause(pause) => json.encode_raw(@debugger.pause(pause.thread))
+    :kill(kill) => json.encode_raw(@debugger.kill(kill.thread))
+    :threads => {
+      statuses = @debugger.threads.map((_, each) => each.status())
+      json.object().put("threads", statuses).finish_raw()
+    }
+  }
+}
+
+fn Session.load(edit self, source: Str) -> RawJson {
+  @debugger.load(source)
+  functions = @debugger.script.functions
+  lines = functions.values().flat_map(function => function.statement_lines())
+  json.object().texts("functions", functions.keys()).ints("lines", lines).finish_raw()
 }

@@ -8,6 +8,12 @@ import ./session { Session }
 
 const max_line_size = 512 << 10
 
+// Threads run for a slice of time, and then the session looks for calls and lets others run.
+const slice_time = 2ms
+const max_slice_turns = 10_000
+const rest_time = 100us
+const no_wake = tasks.Notify.new()  // Nothing outside a session can affect it.
+
 pub const options: listener.Options = listener.Options {
   shutdown_timeout: 4s,
   idle_timeout: forever,  // A person may look at a stopped thread for hours.
@@ -17,20 +23,51 @@ pub const options: listener.Options = listener.Options {
   limits: tasks.Limits { cpu: :per_slice(10s), memory: 256 << 20 },
 }
 
+// One task runs the session's threads and answers its calls, a little of each in turn.
 pub fn handle_connection(edit connection: listener.Connection) {
   var session = Session.new()
   loop {
     connection.mark_idle()
-    line = connection.read_line(max_line_size)
+    if listener.is_draining() { fail listener.EndReason.draining }
+    wait_time = if session.is_busy() { rest_time } else { forever }
+    if connection.wait_for_more_input_or(no_wake, wait_time, () => false) is :input {
+      if not answer_calls(edit connection, edit session) { return }
+    }
 
-    // Such a line closes the connection, since the client may be speaking some other protocol.
+    run_slice(edit session)
+
+    // A client that doesn't read holds up its own threads here, so their output can't pile up.
+    connection.send(session.take_outgoing())
+    connection.flush()
+  }
+}
+
+// Answers each whole line that has arrived. Returns false if one wasn't a request, since the client
+// may then be speaking some other protocol.
+fn answer_calls(edit connection: listener.Connection, edit session: Session) -> Bool {
+  while connection.buffered().has('\n') {
+    line = connection.read_line(max_line_size)
     id = protocol.read_id(line) else {
       message = "a request has to be a JSON object with an integer id"
-      return connection.send(protocol.error_line(none, Refusal { code: :bad_request, message }))
+      connection.send(protocol.error_line(none, Refusal { code: :bad_request, message }))
+      return false
     }
 
     session.receive(id, line)
     connection.send(session.take_outgoing())
+    connection.mark_idle()
+    if not tasks.yield_now() { fail listener.EndReason.draining }
+  }
+
+  if connection.buffered_size() > max_line_size { fail listener.EndReason.too_long }
+  true
+}
+
+fn run_slice(edit session: Session) {
+  deadline = Clock.monotonic() + slice_time
+  for _ in 0..max_slice_turns {
+    if not session.is_busy() or Clock.monotonic() >= deadline { return }
+    session.take_turn()
   }
 }
 
