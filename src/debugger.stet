@@ -3,6 +3,7 @@ import ./call_stack { CallStack }
 import ./compiler { Script, compile }
 import ./protocol { CallId }
 import ./refusal { Refusal }
+import ./stepping { Step }
 import ./thread { Status, Thread, ThreadId }
 import ./value { Value }
 
@@ -70,9 +71,9 @@ pub fn Debugger.require_thread(self, id: ThreadId) fails Refusal {
 }
 
 // The call stays open until a notice answers it.
-pub fn Debugger.resume(edit self, id: ThreadId, call: CallId) fails Refusal {
+pub fn Debugger.resume(edit self, id: ThreadId, call: CallId, step: Step? = none) fails Refusal {
   @require_thread(id)
-  @threads[id].resume(call)
+  @threads[id].resume(call, step)
 }
 
 pub fn Debugger.pause(edit self, id: ThreadId) -> Status fails Refusal {

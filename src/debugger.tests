@@ -93,3 +93,74 @@ test "a thread needs a function, its arguments and room" {
   _ = debugger.kill(5)
   expect debugger.start("spin", []).thread == 33
 }
+
+const nested = `
+  fn main() {
+    let sum = count_down(2) + leaf()
+    leaf()
+    return sum
+  }
+  fn count_down(n) {
+    if n > 0 {
+      count_down(n - 1)
+    }
+    return n
+  }
+  fn leaf() {
+    return 1
+  }
+  `
+
+// Runs thread 1 once for each step, and lists where it stops, with a dot for each caller.
+fn Debugger.walk(edit self, steps: [Step?]) -> Text {
+  var stops = List<Text>()
+  for step in steps {
+    @resume(1, 0, step)
+    happenings = @happenings()
+    expect happenings.size == 1
+    dots = ".".repeat((@threads.get(1)?.stack.depth() else 1) - 1)
+    stops.push(dots + happenings[0].trim_prefix("0: ").trim_prefix("step line "))
+  }
+
+  stops.join(", ")
+}
+
+fn at_entry(source: Str) -> Debugger {
+  var debugger = loaded(source)
+  _ = debugger.start("main", [])
+  debugger
+}
+
+test "a step over runs every call in the statement" {
+  var debugger = at_entry(nested)
+  expect debugger.walk([:over, :over, :over, :over]) == "2, 3, 4, finished 3"
+}
+
+test "a step over a recursive call doesn't stop in the same function further in" {
+  var debugger = at_entry(nested)
+  expect debugger.walk([:into, :into, :over, :over]) == "2, .7, .8, .10"
+  expect debugger.threads[1].stack.top().locals == [:int(2)]
+}
+
+test "a step over a return stops in the caller, and not in the caller's next call" {
+  var debugger = at_entry(nested)
+  expect debugger.walk([:into, :into, :over, :over, :over, :over]) == "2, .7, .8, .10, 2, 3"
+}
+
+test "a step out stops in the caller, from where a step into enters its next call" {
+  var debugger = at_entry(nested)
+  steps: List<Step?> = [:into, :into, :into, :into, :out, :out, :into, :into, :out]
+  expect debugger.walk(steps) == "2, .7, .8, ..7, .8, 2, .13, 2, finished 3"
+}
+
+test "an error or a pause stops a step over inside the call" {
+  var failing = at_entry(nested.replace("return 1", "fail 1"))
+  expect failing.walk([:over, :over]) == "2, .error line 13 1"
+
+  var spinning = at_entry(nested.replace("return 1", "while true \{\n}"))
+  expect spinning.walk([:over]) == "2"
+  spinning.resume(1, 0, :over)
+  expect spinning.happenings() == []
+  _ = spinning.pause(1)
+  expect spinning.happenings() == ["0: pause line 13"]
+}

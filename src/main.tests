@@ -69,6 +69,16 @@ test "a pause ends the run call, even if it arrives in pieces" {
   })
 }
 
+test "a run call with a step ends after that step" {
+  with_server(() => {
+    start_waiting("a")
+    _ = send("a", [`{"id":4,"call":"start","function":"open_gate"}`])
+    expect send("a", [`{"id":5,"call":"run","thread":2,"step":"over"}`]) == [
+      `{"id":5,"result":{"thread":2,"state":"stopped","reason":"step","function":"open_gate","line":9}}`,
+    ]
+  })
+}
+
 test "sessions that run at the same time don't see each other" {
   with_server(() => {
     tasks.each_index(2, i => start_waiting("client-{i}"))

@@ -2,6 +2,7 @@
 import format
 import json { Json }
 import ./refusal { Refusal }
+import ./stepping { Step }
 import ./thread { ThreadId }
 
 pub const version = 1
@@ -15,7 +16,7 @@ pub type Call =
   | hello
   | load(Load)
   | start(Start)
-  | run(OfThread)
+  | run(Run)
   | pause(OfThread)
   | kill(OfThread)
   | threads
@@ -23,11 +24,13 @@ pub type Call =
 pub Call is Json { tag = :member("call") }
 
 pub data Load { source: Text }
+pub data Run { thread: ThreadId, step: Step? = none }
 pub data OfThread { thread: ThreadId }
 
 // Each argument is an expression.
 pub data Start { function: Text, args: List<Text> = [] }
-  where args.sum(argument => argument.size) <= max_expression_size
+  where args.sum(argument => argument.size) <= max_expression_size,
+    "the arguments are over 1000 bytes in all"
 
 data Request is Json { id: CallId, body: format.Flat<Call> }
 

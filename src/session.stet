@@ -48,7 +48,7 @@ fn Session.perform(edit self, id: CallId, call: Call) -> RawJson? fails Refusal 
       json.encode_raw(@debugger.start(start.function, arguments))
     }
     :run(run) => {
-      @debugger.resume(run.thread, id)
+      @debugger.resume(run.thread, id, run.step)
       none
     }
     :pause(pause) => json.encode_raw(@debugger.pause(pause.thread))

@@ -5,14 +5,16 @@ import ./code { Functions }
 import ./globals { Globals }
 import ./protocol { CallId }
 import ./refusal { Refusal }
+import ./stepping { Step }
 import ./value { Value }
 
 pub type ThreadId = Int
 
-pub type Reason = entry | pause | error
+pub type Reason = entry | step | pause | error
 
-// A run call, which is open for as long as its thread is running.
-pub data Run { call: CallId }
+// A run call, which is open for as long as its thread is running. Without a step, it goes on until
+// something else stops it.
+pub data Run { call: CallId, step: Step?, start_depth: Int }
 
 pub type State = running(Run) | stopped(reason: Reason, message: Text?) | finished(Value) | killed
 
@@ -36,13 +38,13 @@ pub fn Thread.require_stopped(self) fails Refusal {
   }
 }
 
-pub fn Thread.resume(edit self, call: CallId) fails Refusal {
+pub fn Thread.resume(edit self, call: CallId, step: Step?) fails Refusal {
   @require_stopped()
   if @state is :stopped(:error, _) {
     fail Refusal { code: :thread_failed, message: "thread {@id} can't go on after its error" }
   }
 
-  @state = :running(Run { call })
+  @state = :running(Run { call, step, start_depth: @stack.depth() })
 }
 
 // Between calls of `advance`, a thread is always at a place where it can stop. One that has stopped
@@ -60,14 +62,21 @@ pub fn Thread.advance(
   edit globals: Globals,
   edit printed: List<Text>,
 ) {
-  require @state is :running(_)
+  :running(run) = copy @state else panic("only a running thread takes a turn")
 
   progress = @stack.advance(functions, edit globals, edit printed) catch e {
     @state = :stopped(:error, e.message)
     return
   }
 
-  if progress is :finished(returned) { @state = :finished(returned) }
+  match progress {
+    :finished(returned) => @state = :finished(returned)
+    :arrived(arrival) => {
+      if run.step is some(step) and step.ends_at(run.start_depth, @stack.depth(), arrival) {
+        @state = :stopped(:step, none)
+      }
+    }
+  }
 }
 
 pub type Phase = running | stopped | finished | killed
