@@ -10,6 +10,10 @@ const max_block_depth = 32
 
 pub data Script { functions: Functions = Map(), globals: Globals = Globals.new() }
 
+pub fn Script.function_with_statement(self, line: Int) -> Frozen<Function>? {
+  @functions.values().first_where(function => function.statement_lines().has(line))
+}
+
 // The jumps that `break` adds are given their target once the loop's end is known.
 data Loop { start: Size, breaks: List<Size> = [] }
 

@@ -1,4 +1,5 @@
 // A loaded script and its threads. This is everything that decides what the script computes.
+import ./breakpoints { Breakpoints }
 import ./call_stack { CallStack }
 import ./compiler { Script, compile }
 import ./protocol { CallId }
@@ -16,6 +17,7 @@ pub type Notice = output(ThreadId, Text) | run_ended(CallId, Status)
 pub type Debugger {
   pub readonly script: Script = Script {},
   pub readonly threads: Map<ThreadId, Thread> = Map(),  // In order of id, without those that ended.
+  breakpoints: Breakpoints = Breakpoints.new(),
   next_id: ThreadId = 1,
   last_to_run: ThreadId = 0,
   notices: List<Notice> = [],
@@ -25,7 +27,7 @@ pub fn Debugger.new() -> Debugger { Debugger {} }
 
 pub fn Debugger.take_notices(edit self) -> List<Notice> { replace(edit @notices, []) }
 
-// Replaces the script, and kills the threads of the old one.
+// Replaces the script. The old one's threads are killed, and its breakpoints are cleared.
 pub fn Debugger.load(edit self, source: Str) fails Refusal {
   if source.size > max_source_size {
     fail Refusal { code: :over_limit, message: "a script is at most {max_source_size} bytes" }
@@ -37,7 +39,14 @@ pub fn Debugger.load(edit self, source: Str) fails Refusal {
 
   for id in @threads.keys() { _ = @kill(id) }
   @script = script
+  @breakpoints = Breakpoints.new()
 }
+
+pub fn Debugger.set_breakpoint(edit self, line: Int, condition: Text? = none) fails Refusal {
+  @breakpoints.set(@script, line, condition)
+}
+
+pub fn Debugger.clear_breakpoint(edit self, line: Int) -> Bool { @breakpoints.clear(line) }
 
 // Makes a thread that's stopped at the entry of a function.
 pub fn Debugger.start(edit self, name: Str, take arguments: List<Value>) -> Status fails Refusal {
@@ -100,7 +109,7 @@ pub fn Debugger.take_turn(edit self) {
   edit current = @threads[id]
   open_call = current.open_call()
   var printed = List<Text>()
-  current.advance(@script.functions, edit @script.globals, edit printed)
+  current.advance(@script.functions, @breakpoints, edit @script.globals, edit printed)
   is_running = current.state is :running(_)
   for text in take printed { @notices.push(:output(id, text)) }
   if not is_running { _ = @report(id, open_call) }

@@ -164,3 +164,68 @@ test "an error or a pause stops a step over inside the call" {
   _ = spinning.pause(1)
   expect spinning.happenings() == ["0: pause line 13"]
 }
+
+test "a breakpoint stops a thread each time that it arrives, but not on a return" {
+  var debugger = at_entry(nested)
+  debugger.set_breakpoint(2)
+  debugger.set_breakpoint(8)
+  stops = debugger.walk([none, none, none, none])
+  expect stops == "breakpoint line 2, .breakpoint line 8, ..breakpoint line 8, finished 3"
+}
+
+test "a breakpoint stops a step over inside the call, and that ends the step" {
+  var debugger = at_entry(nested)
+  debugger.set_breakpoint(7, "n == 0")
+  expect debugger.walk([:over, :over, none]) == "2, ...breakpoint line 7, finished 3"
+}
+
+test "a condition is tested for each thread, and only that thread stops" {
+  var debugger = loaded(racing)
+  debugger.launch("write", [value.text_of("a"), :int(3)])
+  debugger.launch("write", [value.text_of("b"), :int(3)])
+  debugger.set_breakpoint(4, `letter == "b" and len(log) > 1`)
+  expect debugger.happenings() == ["102: breakpoint line 4", `101: finished "abaa"`]
+}
+
+test "a condition that fails stops the thread, which can then go on" {
+  var debugger = at_entry(nested)
+  debugger.set_breakpoint(7, "1 / n == 5")
+  debugger.set_breakpoint(4, "sum")
+  expect debugger.walk([none]) == "...breakpoint line 7 the condition failed: division by zero"
+  expect debugger.walk([none]).ends_with("4 the condition failed: expected a bool, but found int")
+  expect debugger.walk([none]) == "finished 3"
+}
+
+test "a breakpoint that's refused leaves the line's old one" {
+  var debugger = at_entry(nested)
+  debugger.set_breakpoint(2)
+  expect debugger.set_breakpoint(each(-1, 0, 1, 9, 99)) fails Refusal { code: :no_statement, .. }
+  expect debugger.set_breakpoint(2, each("sum > 0", "leaf() == 1", "")) fails Refusal {
+    code: :compile_error,
+    ..,
+  }
+
+  expect debugger.walk([none]) == "breakpoint line 2"
+}
+
+test "breakpoints can be replaced and cleared, and a load clears them all" {
+  var debugger = at_entry(nested)
+  debugger.set_breakpoint(7)
+  debugger.set_breakpoint(7, "false")
+  debugger.set_breakpoint(13)
+  expect debugger.clear_breakpoint(13)
+  expect not debugger.clear_breakpoint(13)
+  expect debugger.walk([none]) == "finished 3"
+
+  debugger.set_breakpoint(13)
+  debugger.load(nested)
+  debugger.launch("main")
+  expect debugger.happenings() == ["102: finished 3"]
+}
+
+test "the number of breakpoints is limited" {
+  var debugger = loaded("fn main() \{\n{"print 1\n".repeat(1000)}}")
+  for line in 2..1002 { debugger.set_breakpoint(line) }
+  debugger.set_breakpoint(2, "true")
+  expect debugger.set_breakpoint(1002) fails Refusal { code: :over_limit, .. }
+}

@@ -79,6 +79,22 @@ test "a run call with a step ends after that step" {
   })
 }
 
+test "a breakpoint that's set while a thread runs stops it" {
+  with_server(() => {
+    start_waiting("a")
+    setting = `{"id":3,"call":"set_breakpoint","line":3,"condition":"name == \"NAME\""}`
+    expect send("a", [setting.replace("NAME", "bo")]) == [`{"id":3,"result":{"line":3}}`]
+    expect send("a", [setting.replace("NAME", "ann")]) == [
+      `{"id":3,"result":{"line":3}}`,
+      `{"id":10,"result":{"thread":1,"state":"stopped","reason":"breakpoint","function":"wait_at_gate","line":3}}`,
+    ]
+
+    clearing = `{"id":4,"call":"clear_breakpoint","line":3}`
+    expect send("a", [clearing, `{"id":5,"call":"run","thread":1}`])
+      == [`{"id":4,"result":{"cleared":true}}`]
+  })
+}
+
 test "sessions that run at the same time don't see each other" {
   with_server(() => {
     tasks.each_index(2, i => start_waiting("client-{i}"))

@@ -15,6 +15,8 @@ const max_expression_size = 1000
 pub type Call =
   | hello
   | load(Load)
+  | set_breakpoint(SetBreakpoint)
+  | clear_breakpoint(ClearBreakpoint)
   | start(Start)
   | run(Run)
   | pause(OfThread)
@@ -23,7 +25,11 @@ pub type Call =
 
 pub Call is Json { tag = :member("call") }
 
+pub type Expression = Text where it.size <= max_expression_size
+
 pub data Load { source: Text }
+pub data SetBreakpoint { line: Int, condition: Expression? = none }
+pub data ClearBreakpoint { line: Int }
 pub data Run { thread: ThreadId, step: Step? = none }
 pub data OfThread { thread: ThreadId }
 

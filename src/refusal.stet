@@ -7,6 +7,7 @@ pub type Code =
   | over_limit
   | compile_error
   | evaluation_error
+  | no_statement
   | unknown_function
   | unknown_thread
   | thread_ended

@@ -43,6 +43,13 @@ fn Session.perform(edit self, id: CallId, call: Call) -> RawJson? fails Refusal 
   match call {
     :hello => json.object().int("protocol", protocol.version).finish_raw()
     :load(load) => @load(load.source)
+    :set_breakpoint(set) => {
+      @debugger.set_breakpoint(set.line, set.condition)
+      json.object().int("line", set.line).finish_raw()
+    }
+    :clear_breakpoint(clear) => {
+      json.object().bool("cleared", @debugger.clear_breakpoint(clear.line)).finish_raw()
+    }
     :start(start) => {
       arguments = start.args.map(source => evaluate_once(source, [], [], @debugger.script.globals))
       json.encode_raw(@debugger.start(start.function, arguments))

@@ -1,6 +1,7 @@
 // One script thread: whether it's running, and when it stops.
 import json { Json }
-import ./call_stack { CallStack }
+import ./breakpoints { Breakpoints }
+import ./call_stack { Arrival, CallStack }
 import ./code { Functions }
 import ./globals { Globals }
 import ./protocol { CallId }
@@ -10,7 +11,7 @@ import ./value { Value }
 
 pub type ThreadId = Int
 
-pub type Reason = entry | step | pause | error
+pub type Reason = entry | step | breakpoint | pause | error
 
 // A run call, which is open for as long as its thread is running. Without a step, it goes on until
 // something else stops it.
@@ -59,6 +60,7 @@ pub fn Thread.kill(edit self) { @state = :killed }
 pub fn Thread.advance(
   edit self,
   functions: Functions,
+  breakpoints: Breakpoints,
   edit globals: Globals,
   edit printed: List<Text>,
 ) {
@@ -71,12 +73,32 @@ pub fn Thread.advance(
 
   match progress {
     :finished(returned) => @state = :finished(returned)
-    :arrived(arrival) => {
-      if run.step is some(step) and step.ends_at(run.start_depth, @stack.depth(), arrival) {
-        @state = :stopped(:step, none)
-      }
+    :arrived(arrival) => @state = state_on_arrival(run, @stack, arrival, breakpoints, globals)
+  }
+}
+
+// A breakpoint is checked as a thread arrives at its statement. So resuming there doesn't hit it
+// again, and nor does a return into the middle of that statement.
+fn state_on_arrival(
+  run: Run,
+  stack: CallStack,
+  arrival: Arrival,
+  breakpoints: Breakpoints,
+  globals: Globals,
+) -> State {
+  if arrival is :statement {
+    match breakpoints.verdict(stack.top().line, stack.top().locals, globals) {
+      :stop => return :stopped(:breakpoint, none)
+      :broken_condition(message) => return :stopped(:breakpoint, "the condition failed: {message}")
+      :pass => {}
     }
   }
+
+  if run.step is some(step) and step.ends_at(run.start_depth, stack.depth(), arrival) {
+    return :stopped(:step, none)
+  }
+
+  :running(run)
 }
 
 pub type Phase = running | stopped | finished | killed

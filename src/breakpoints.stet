@@ -1,0 +1,46 @@
+// The lines where threads stop, and the conditions on them.
+import ./compiler { Script }
+import ./globals { Globals }
+import ./operators { truth_of }
+import ./refusal { Refusal }
+import ./value { Value }
+import ./watch { Watch }
+
+const max_breakpoints = 1000
+
+// A line that has none for its condition stops every thread that reaches it.
+pub type Breakpoints { conditions: Map<Int, Watch?> = Map() }
+
+// A condition that can't be evaluated stops the thread too, or the mistake would go unseen.
+pub type Verdict = pass | stop | broken_condition(message: Text)
+
+pub fn Breakpoints.new() -> Breakpoints { Breakpoints {} }
+
+// Replaces any breakpoint that the line already has.
+pub fn Breakpoints.set(edit self, script: Script, line: Int, condition: Text?) fails Refusal {
+  function = script.function_with_statement(line)
+    else fail Refusal { code: :no_statement, message: "no statement begins on line {line}" }
+  if @conditions.size >= max_breakpoints and not @conditions.has(line) {
+    fail Refusal {
+      code: :over_limit,
+      message: "a script has at most {max_breakpoints} breakpoints",
+    }
+  }
+
+  @conditions[line] =
+    condition.map(source => Watch.new(source, function.local_names(line), script.globals))
+}
+
+// Returns whether the line had a breakpoint.
+pub fn Breakpoints.clear(edit self, line: Int) -> Bool { @conditions.swap_remove(line) is not none }
+
+// Decides for a thread that's about to run the statement on `line`.
+pub fn Breakpoints.verdict(self, line: Int, locals: [Value], globals: Globals) -> Verdict {
+  if not @conditions.has(line) { return :pass }
+  condition = @conditions[line] else return :stop
+  is_met = truth_of(condition.value(locals, globals)) catch e {
+    return :broken_condition(e.message)
+  }
+
+  if is_met { :stop } else { :pass }
+}
