@@ -79,6 +79,11 @@ pub fn Debugger.require_thread(self, id: ThreadId) fails Refusal {
   fail Refusal { code: :unknown_thread, message: "there is no thread {id}" }
 }
 
+pub fn Debugger.require_stopped(self, id: ThreadId) fails Refusal {
+  @require_thread(id)
+  @threads[id].require_stopped()
+}
+
 // The call stays open until a notice answers it.
 pub fn Debugger.resume(edit self, id: ThreadId, call: CallId, step: Step? = none) fails Refusal {
   @require_thread(id)

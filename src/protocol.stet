@@ -1,6 +1,7 @@
 // The wire format. Each message is one JSON object on a line of its own.
 import format
 import json { Json }
+import ./handles { Handle }
 import ./refusal { Refusal }
 import ./stepping { Step }
 import ./thread { ThreadId }
@@ -22,6 +23,8 @@ pub type Call =
   | pause(OfThread)
   | kill(OfThread)
   | threads
+  | stack(OfThread)
+  | variables(Variables)
 
 pub Call is Json { tag = :member("call") }
 
@@ -32,6 +35,9 @@ pub data SetBreakpoint { line: Int, condition: Expression? = none }
 pub data ClearBreakpoint { line: Int }
 pub data Run { thread: ThreadId, step: Step? = none }
 pub data OfThread { thread: ThreadId }
+
+pub type PageSize = Int where 1 <= it <= 1000
+pub data Variables { handle: Handle, start: Size = 0, count: PageSize = 100 }
 
 // Each argument is an expression.
 pub data Start { function: Text, args: List<Text> = [] }

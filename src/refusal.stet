@@ -1,4 +1,4 @@
-// Why a call was turned down. A refused call changes nothing.
+// Why a call was turned down. A refused call leaves the script and its threads as they were.
 import json { Json }
 
 pub type Code =
@@ -13,6 +13,10 @@ pub type Code =
   | thread_ended
   | thread_running
   | thread_failed
+  | unknown_frame
+  | unknown_handle
+  | stale_handle
+  | value_gone
 
 // `line` is the line of a script that doesn't compile.
 pub data Refusal { code: Code, message: Text, line: Int? = none }

@@ -1,11 +1,17 @@
 // One client's debugging session: it turns calls into replies, and never waits.
 import json { RawJson }
 import ./debugger { Debugger }
+import ./handles { Handles }
+import ./inspection { expand, list_stack }
 import ./protocol { Call, CallId }
 import ./refusal { Refusal }
 import ./watch { evaluate_once }
 
-pub type Session { debugger: Debugger = Debugger.new(), outgoing: Text = "" }
+pub type Session {
+  debugger: Debugger = Debugger.new(),
+  handles: Handles = Handles.new(),
+  outgoing: Text = "",
+}
 
 pub fn Session.new() -> Session { Session {} }
 
@@ -56,19 +62,29 @@ fn Session.perform(edit self, id: CallId, call: Call) -> RawJson? fails Refusal 
     }
     :run(run) => {
       @debugger.resume(run.thread, id, run.step)
+      @handles.release(run.thread)
       none
     }
     :pause(pause) => json.encode_raw(@debugger.pause(pause.thread))
-    :kill(kill) => json.encode_raw(@debugger.kill(kill.thread))
+    :kill(kill) => {
+      status = @debugger.kill(kill.thread)
+      @handles.release(kill.thread)
+      json.encode_raw(status)
+    }
     :threads => {
       statuses = @debugger.threads.map((_, each) => each.status())
       json.object().put("threads", statuses).finish_raw()
+    }
+    :stack(stack) => json.encode_raw(list_stack(@debugger, edit @handles, stack.thread))
+    :variables(page) => {
+      json.encode_raw(expand(@debugger, edit @handles, page.handle, page.start, page.count))
     }
   }
 }
 
 fn Session.load(edit self, source: Str) -> RawJson {
   @debugger.load(source)
+  @handles.release_all()
   functions = @debugger.script.functions
   lines = functions.values().flat_map(function => function.statement_lines())
   json.object().texts("functions", functions.keys()).ints("lines", lines).finish_raw()

@@ -27,6 +27,13 @@ data Extent { size: Int, nesting: Int }
 // Names one part of a list or a record.
 pub type Key = index(Int) | field(Text)
 
+pub fn Key.label(self) -> Text {
+  match self {
+    :index(index) => "{index}"
+    :field(name) => name
+  }
+}
+
 pub fn text_of(take text: Text) -> Value {
   check_size(1 + text.size)
   :text(Frozen.of(text))
@@ -88,6 +95,23 @@ pub fn Value.part(self, key: Key) -> Value? {
     (:list(list), :index(index)) => list.items.get(index)
     (:record(record), :field(name)) => record.fields.get(name)
     else => none
+  }
+}
+
+// Returns none unless the value is a list or a record.
+pub fn Value.parts(self) -> List<(Key, Value)>? {
+  match self {
+    :list(list) => List.filled_by(list.items.size, index => (Key.index(index), list.items[index]))
+    :record(record) => record.fields.map((name, field) => (Key.field(name), field))
+    :nil | :bool(_) | :int(_) | :text(_) => none
+  }
+}
+
+pub fn Value.part_count(self) -> Size? {
+  match self {
+    :list(list) => list.items.size
+    :record(record) => record.fields.size
+    :nil | :bool(_) | :int(_) | :text(_) => none
   }
 }
 

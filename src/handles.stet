@@ -1,0 +1,56 @@
+// The numbers by which a client asks for the inside of a scope or a value. A handle says how to
+// find its value and doesn't hold it, so it costs little however large that value is.
+import ./refusal { Refusal }
+import ./thread { ThreadId }
+import ./value { Key }
+
+const max_handles = 50_000
+
+pub type Handle = Int
+
+// Frame 0 is a thread's innermost.
+pub type Origin = locals(frame: Int) | globals | part(parent: Handle, key: Key)
+
+pub data Target { thread: ThreadId, origin: Origin }
+
+// A number is never used twice, so a handle that was released can't come to mean something else.
+pub type Handles {
+  pub readonly targets: Map<Handle, Target> = Map(),
+  by_target: Map<Target, Handle> = Map(),
+  pub readonly next: Handle = 1,
+}
+
+pub fn Handles.new() -> Handles { Handles {} }
+
+// Returns the target's handle if it has one, so that refreshing a view doesn't use up the limit.
+pub fn Handles.grant(edit self, target: Target) -> Handle fails Refusal {
+  if @by_target.get(target) is some(known) { return known }
+  if @targets.size >= max_handles {
+    fail Refusal { code: :over_limit, message: "a session has at most {max_handles} handles" }
+  }
+
+  handle = @next
+  @next += 1
+  @targets[handle] = target
+  @by_target[target] = handle
+  handle
+}
+
+pub fn Handles.target(self, handle: Handle) -> Target fails Refusal {
+  if @targets.get(handle) is some(target) { return target }
+  if 1 <= handle < @next {
+    fail Refusal { code: :stale_handle, message: "this handle's thread has resumed or ended" }
+  }
+
+  fail Refusal { code: :unknown_handle, message: "there is no handle {handle}" }
+}
+
+pub fn Handles.release(edit self, id: ThreadId) {
+  @targets.retain((_, target) => target.thread != id)
+  @by_target.retain((target, _) => target.thread != id)
+}
+
+pub fn Handles.release_all(edit self) {
+  @targets.clear()
+  @by_target.clear()
+}

@@ -1,0 +1,105 @@
+// The calls that look at a stopped thread. They only read the debugger.
+import json { Json }
+import ./call_stack { Frame }
+import ./debugger { Debugger }
+import ./handles { Handle, Handles, Origin, Target }
+import ./refusal { Refusal }
+import ./thread { ThreadId }
+import ./value { Key, Value }
+
+pub data FrameView { frame: Int, function: Text, line: Int, locals: Handle }
+pub data StackView { frames: List<FrameView>, globals: Handle }
+pub StackView is Json
+
+// Only a list or a record has a handle, and a count of its parts.
+pub data ValueView {
+  name: Text,
+  type_name: Text,
+  value: Text,
+  count: Int? = none,
+  handle: Handle? = none,
+}
+
+pub ValueView is Json { type_name as "type" }
+
+pub data Page { variables: List<ValueView>, total: Int }
+pub Page is Json
+
+pub fn list_stack(debugger: Debugger, edit handles: Handles, id: ThreadId) -> StackView
+    fails Refusal {
+  debugger.require_stopped(id)
+  var frames = List<FrameView>()
+  for frame in reverse debugger.threads[id].stack.frames {
+    number = frames.size
+    locals = handles.grant(Target { thread: id, origin: :locals(number) })
+    frames.push(FrameView {
+      frame: number,
+      function: frame.function.name,
+      line: frame.line,
+      locals,
+    })
+  }
+
+  StackView { frames, globals: handles.grant(Target { thread: id, origin: :globals }) }
+}
+
+// Lists at most `count` of a handle's parts, leaving out the first `start`.
+pub fn expand(
+  debugger: Debugger,
+  edit handles: Handles,
+  handle: Handle,
+  start: Size,
+  count: Size,
+) -> Page fails Refusal {
+  id = handles.target(handle).thread
+  parts = parts_of(debugger, handles, handle)
+  var variables = List<ValueView>()
+  for index in start..min(start + count, parts.size) {
+    (key, part) = parts[index]
+    target = Target { thread: id, origin: :part(handle, key) }
+    variables.push(view_of(key.label(), part, target, edit handles))
+  }
+
+  Page { variables, total: parts.size }
+}
+
+fn view_of(name: Str, shown: Value, target: Target, edit handles: Handles) -> ValueView {
+  count = shown.part_count()
+  handle = if count is none { none } else { handles.grant(target) }
+  ValueView { name, type_name: shown.type_name(), value: shown.preview(), count, handle }
+}
+
+// Finds what a handle stands for now. Other threads may have changed a global since it was granted.
+fn parts_of(debugger: Debugger, handles: Handles, handle: Handle) -> List<(Key, Value)> {
+  target = handles.target(handle)
+  match target.origin {
+    :globals => named(debugger.script.globals.names, debugger.script.globals.values)
+    :locals(number) => {
+      frame = frame_of(debugger, target.thread, number)
+      named(frame.function.local_names(frame.line), frame.locals)
+    }
+    :part(parent, key) => {
+      siblings = parts_of(debugger, handles, parent)
+      (_, whole) = siblings.first_where(((other, _)) => other == key) else fail gone()
+      whole.parts() else fail gone()
+    }
+  }
+}
+
+fn gone() -> Refusal {
+  Refusal { code: :value_gone, message: "another thread has replaced this list or record" }
+}
+
+fn named(names: [Text], values: [Value]) -> List<(Key, Value)> {
+  List.filled_by(names.size, slot => (Key.field(names[slot]), values[slot]))
+}
+
+fn frame_of(debugger: Debugger, id: ThreadId, number: Int) -> read Frame {
+  debugger.require_stopped(id)
+  frames = debugger.threads[id].stack.frames
+  if not 0 <= number < frames.size {
+    fail Refusal { code: :unknown_frame, message: "thread {id} has no frame {number}" }
+  }
+
+  frames[frames.size - 1 - number]
+}
