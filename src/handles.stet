@@ -9,7 +9,11 @@ const max_handles = 50_000
 pub type Handle = Int
 
 // Frame 0 is a thread's innermost.
-pub type Origin = locals(frame: Int) | globals | part(parent: Handle, key: Key)
+pub type Origin =
+  | locals(frame: Int)
+  | globals
+  | expression(frame: Int, source: Text)
+  | part(parent: Handle, key: Key)
 
 pub data Target { thread: ThreadId, origin: Origin }
 

@@ -6,6 +6,7 @@ import ./handles { Handle, Handles, Origin, Target }
 import ./refusal { Refusal }
 import ./thread { ThreadId }
 import ./value { Key, Value }
+import ./watch { evaluate_once }
 
 pub data FrameView { frame: Int, function: Text, line: Int, locals: Handle }
 pub data StackView { frames: List<FrameView>, globals: Handle }
@@ -57,16 +58,47 @@ pub fn expand(
   for index in start..min(start + count, parts.size) {
     (key, part) = parts[index]
     target = Target { thread: id, origin: :part(handle, key) }
-    variables.push(view_of(key.label(), part, target, edit handles))
+    variables.push(view_with_handle(key.label(), part, target, edit handles))
   }
 
   Page { variables, total: parts.size }
 }
 
-fn view_of(name: Str, shown: Value, target: Target, edit handles: Handles) -> ValueView {
-  count = shown.part_count()
-  handle = if count is none { none } else { handles.grant(target) }
-  ValueView { name, type_name: shown.type_name(), value: shown.preview(), count, handle }
+pub fn evaluate_in_frame(
+  debugger: Debugger,
+  edit handles: Handles,
+  id: ThreadId,
+  frame: Int,
+  source: Str,
+) -> ValueView fails Refusal {
+  target = Target { thread: id, origin: :expression(frame, source) }
+  view_with_handle(source, value_in_frame(debugger, id, frame, source), target, edit handles)
+}
+
+// This works while every thread is running. It gives no handle, as no thread would release it.
+pub fn evaluate_globally(debugger: Debugger, source: Str) -> ValueView fails Refusal {
+  view_of(source, evaluate_once(source, [], [], debugger.script.globals))
+}
+
+fn value_in_frame(debugger: Debugger, id: ThreadId, number: Int, source: Str) -> Value {
+  frame = frame_of(debugger, id, number)
+  names = frame.function.local_names(frame.line)
+  evaluate_once(source, names, frame.locals, debugger.script.globals)
+}
+
+fn view_of(name: Str, shown: Value) -> ValueView {
+  ValueView {
+    name,
+    type_name: shown.type_name(),
+    value: shown.preview(),
+    count: shown.part_count(),
+  }
+}
+
+fn view_with_handle(name: Str, shown: Value, target: Target, edit handles: Handles) -> ValueView {
+  var view = view_of(name, shown)
+  if view.count is not none { view.handle = handles.grant(target) }
+  view
 }
 
 // Finds what a handle stands for now. Other threads may have changed a global since it was granted.
@@ -77,6 +109,9 @@ fn parts_of(debugger: Debugger, handles: Handles, handle: Handle) -> List<(Key, 
     :locals(number) => {
       frame = frame_of(debugger, target.thread, number)
       named(frame.function.local_names(frame.line), frame.locals)
+    }
+    :expression(number, source) => {
+      value_in_frame(debugger, target.thread, number, source).parts() else fail gone()
     }
     :part(parent, key) => {
       siblings = parts_of(debugger, handles, parent)

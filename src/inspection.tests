@@ -90,3 +90,37 @@ test "a handle into a global shows what other threads have made of it" {
   expect client.expand(5) == "0=8 1=9"
   expect client.expand(6) == "value_gone"
 }
+
+test "an expression is evaluated in a frame, and its value can be expanded" {
+  var client = in_ship()
+  expect client.call("evaluate", `"thread":1,"expression":"id * 2"`)
+    == `{"name":"id * 2","type":"int","value":"14"}`
+  expect client.call("evaluate", `"thread":1,"frame":1,"expression":"[order.id, queue]"`)
+    == `{"name":"[order.id, queue]","type":"list","value":"[7, [[1], [2]]]","count":2,"handle":4}`
+  expect client.expand(4) == "0=7 1=[[1], [2]]#5"
+  _ = client.run(1)
+  expect client.expand(each(4, 5)) == "stale_handle"
+}
+
+test "globals can be evaluated while a thread runs" {
+  var client = in_ship()
+  expect client.call("run", `"thread":1`) == "open"
+  expect client.call("evaluate", `"thread":1,"expression":"queue"`) == "thread_running"
+  expect client.call("evaluate", `"expression":"queue[0]"`)
+    == `{"name":"queue[0]","type":"list","value":"[1]","count":1}`
+}
+
+test "an expression can't assign or call, and its failure doesn't touch the thread" {
+  var client = in_ship()
+  (fields, expected) = each(
+    (`"thread":1,"expression":"id = 1"`, "compile_error"),
+    (`"thread":1,"expression":"drain()"`, "compile_error"),
+    (`"thread":1,"expression":"order"`, "compile_error"),
+    (`"thread":1,"expression":"id / 0"`, "evaluation_error"),
+    (`"thread":1,"frame":2,"expression":"1"`, "unknown_frame"),
+    (`"thread":1,"frame":-1,"expression":"1"`, "unknown_frame"),
+    (`"frame":1,"expression":"1"`, "bad_request"),
+  )
+  expect client.call("evaluate", fields) == expected
+  expect client.run(1).starts_with(`{"event":"output","thread":1,"text":"7"}`)
+}

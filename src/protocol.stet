@@ -25,6 +25,7 @@ pub type Call =
   | threads
   | stack(OfThread)
   | variables(Variables)
+  | evaluate(Evaluate)
 
 pub Call is Json { tag = :member("call") }
 
@@ -38,6 +39,10 @@ pub data OfThread { thread: ThreadId }
 
 pub type PageSize = Int where 1 <= it <= 1000
 pub data Variables { handle: Handle, start: Size = 0, count: PageSize = 100 }
+
+// Without a thread, the expression can use only globals.
+pub data Evaluate { expression: Expression, thread: ThreadId? = none, frame: Int = 0 }
+  where thread is not none or frame == 0, "a frame needs a thread"
 
 // Each argument is an expression.
 pub data Start { function: Text, args: List<Text> = [] }

@@ -2,7 +2,7 @@
 import json { RawJson }
 import ./debugger { Debugger }
 import ./handles { Handles }
-import ./inspection { expand, list_stack }
+import ./inspection { evaluate_globally, evaluate_in_frame, expand, list_stack }
 import ./protocol { Call, CallId }
 import ./refusal { Refusal }
 import ./watch { evaluate_once }
@@ -79,6 +79,11 @@ fn Session.perform(edit self, id: CallId, call: Call) -> RawJson? fails Refusal 
     :variables(page) => {
       json.encode_raw(expand(@debugger, edit @handles, page.handle, page.start, page.count))
     }
+    :evaluate(query) => json.encode_raw(match query.thread {
+      some(thread) =>
+        evaluate_in_frame(@debugger, edit @handles, thread, query.frame, query.expression)
+      none => evaluate_globally(@debugger, query.expression)
+    })
   }
 }
 
