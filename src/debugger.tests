@@ -1,3 +1,6 @@
+import random
+import ./model { Sample, Visit }
+
 const racing = `
   let log = ""
   fn write(letter, count) {
@@ -228,4 +231,69 @@ test "the number of breakpoints is limited" {
   for line in 2..1002 { debugger.set_breakpoint(line) }
   debugger.set_breakpoint(2, "true")
   expect debugger.set_breakpoint(1002) fails Refusal { code: :over_limit, .. }
+}
+
+fn Debugger.is_at(self, visit: Visit) -> Bool {
+  stack = @threads[1].stack
+  frame = stack.top()
+  frame.line == visit.line
+    and stack.depth() == visit.calls.size
+    and frame.function.local_names(frame.line) == visit.locals.keys()
+    and frame.locals == visit.locals.values().map(number => Value.int(number))
+    and @script.globals.values == [:int(visit.g)]
+}
+
+// Says where a step ends by which call a visit is in, and not by its depth.
+fn ends_step(step: Step?, calls_at_start: [Int], visit: Visit) -> Bool {
+  own_call = calls_at_start[calls_at_start.size - 1]
+  has_returned = not visit.calls.has(own_call)
+  match step {
+    none => false
+    :into => true
+    :over => has_returned or (visit.calls.last() == own_call and not visit.is_return)
+    :out => has_returned
+  }
+}
+
+test "random scripts stop, print and finish as the plain interpreter says" (seed: u32) {
+  sample = Sample.new(seed)
+  history = sample.history(2)
+  var debugger = loaded(sample.source()), rng = random.new(seed)
+  _ = debugger.start("f0", [:int(2)])
+
+  // Each line's condition is `n == it`.
+  var wanted_n = Map<Int, Int>()
+  for _ in 0..rng.below(4) {
+    line = history.visits[rng.below(history.visits.size)].line
+    wanted_n[line] = rng.below(3)
+    debugger.set_breakpoint(line, "n == {wanted_n[line]}")
+  }
+
+  steps: List<Step?> = [:into, :into, :into, :into, :over, :over, :over, :over, :out, none]
+  var step: Step? = :into, calls_at_start: List<Int> = [0]
+  debugger.resume(1, 0, step)
+  for visit in history.visits {
+    debugger.take_turn()
+    expect debugger.is_at(visit)
+    reason: thread.Reason? = if not visit.is_return
+        and wanted_n.get(visit.line) == visit.locals["n"] {
+      :breakpoint
+    } else if ends_step(step, calls_at_start, visit) {
+      :step
+    } else {
+      none
+    }
+
+    expect debugger.threads[1].status().reason == reason
+    if reason is none and rng.below(20) > 0 { continue }
+    expect debugger.pause(1).reason == (reason else :pause)
+    step = steps[rng.below(steps.size)]
+    calls_at_start = visit.calls
+    debugger.resume(1, 0, step)
+  }
+
+  happenings = debugger.happenings()
+  expect happenings.last() == "0: finished {history.result}"
+  expect happenings.filter(line => line.contains("printed"))
+    == history.printed.map(number => "1 printed {number}")
 }
