@@ -2,7 +2,7 @@
 import json
 import ./session { Session }
 
-pub type Client { session: Session = Session.new(), last_id: Int = 0 }
+pub type Client { session: Session = Session.new(), pub last_id: Int = 0 }
 
 // Loads a script and starts a thread for each of the functions.
 pub fn Client.new(source: Str, functions: [Str]) -> Client {
@@ -18,7 +18,8 @@ pub fn Client.new(source: Str, functions: [Str]) -> Client {
 // Makes a call and returns its result, its error's code, or "open". No thread takes a turn.
 pub fn Client.call(edit self, name: Str, fields: Str) -> Text {
   @last_id += 1
-  @session.receive(@last_id, "\{\"id\":{@last_id},\"call\":\"{name}\",{fields}}")
+  comma = if fields.is_empty() { "" } else { "," }
+  @session.receive(@last_id, "\{\"id\":{@last_id},\"call\":\"{name}\"{comma}{fields}}")
   for line in @session.take_outgoing().lines() {
     reply = json.parse(line)
     if reply.at("id").as_int() != @last_id { continue }

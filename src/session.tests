@@ -1,0 +1,98 @@
+import random
+import ./client { Client }
+import ./model { Sample }
+
+// Three threads that race on one global.
+fn racing_client(sample: Sample) -> Client {
+  var client = Client.new(sample.source(), [])
+  for index in 0..3 {
+    expect client.call("start", "\"function\":\"f{index}\",\"args\":[\"2\"]").contains("entry")
+  }
+
+  client
+}
+
+// Makes one call that only looks, or that sets a breakpoint whose condition is never true.
+fn Client.pry(edit self, edit rng: random.Rng) {
+  of_thread = "\"thread\":{1 + rng.below(3)}"
+  expressions: List<Text> = [`[n, {g: [g]}]`, "g = 5", "f0(1)", "1 / g"]
+  expression = "\"expression\":\"{expressions[rng.below(expressions.size)]}\""
+  reply = match rng.below(6) {
+    0 => @call("stack", of_thread)
+    1 => @call("variables", "\"handle\":{rng.below(20)}")
+    2 => @call("evaluate", "{of_thread},\"frame\":{rng.below(2)},{expression}")
+    3 => @call("evaluate", expression)
+    4 => @call("threads", "")
+    else => @call("set_breakpoint", "\"line\":{rng.below(40)},\"condition\":\"g + n > 99\"")
+  }
+
+  expect reply != "open" and reply != "bad_request"
+}
+
+test "racing threads compute the same however much they're inspected" (seed: u32) {
+  sample = Sample.new(seed)
+  var quiet = racing_client(sample), prying = racing_client(sample), rng = random.new(seed)
+  for _ in 0..60 {
+    name = if rng.below(3) == 0 { "pause" } else { "run" }
+    fields = "\"thread\":{1 + rng.below(3)}"
+    prying.last_id = quiet.last_id
+    expect prying.call(name, fields) == quiet.call(name, fields)
+    for _ in 0..rng.below(6) {
+      prying.pry(edit rng)
+      expect prying.wait(1) == quiet.wait(1)
+    }
+  }
+
+  expect prying.wait() == quiet.wait()
+  expect prying.call("evaluate", `"expression":"g"`) == quiet.call("evaluate", `"expression":"g"`)
+}
+
+const endings = `
+  fn spin() {
+    while true {
+      print finish()
+    }
+  }
+  fn finish() {
+    return 1
+  }
+  fn crash() {
+    fail finish()
+  }
+  `
+
+// Returns the members of a random call, apart from its id.
+fn random_call(edit rng: random.Rng, newest_thread: Int) -> Text {
+  of_thread = "\"thread\":{newest_thread - rng.below(3)}"
+  match rng.below(20) {
+    0 => `"call":"load","source":` + json.quote(endings)
+    1 | 2 => `"call":"start","function":"spin"`
+    3 => `"call":"start","function":"finish"`
+    4 => `"call":"start","function":"crash"`
+    5 => `"call":"kill",` + of_thread
+    6 | 7 => `"call":"pause",` + of_thread
+    8 => `"call":"set_breakpoint","line":7`
+    9 => `"call":"clear_breakpoint","line":7`
+    10 | 11 => `"call":"stack",` + of_thread
+    12 => `"call":"run","step":"over",` + of_thread
+    13 => `"call":"dance"`
+    else => `"call":"run",` + of_thread
+  }
+}
+
+test "each call is answered once, and only a running thread's run call is left open" (seed: u32) {
+  var session = Session.new(), rng = random.new(seed), open = Set<CallId>(), newest_thread = 0
+  session.debugger.load(endings)
+  for id in 0..100 {
+    open.add(id)
+    session.receive(id, "\{\"id\":{id},{random_call(edit rng, newest_thread)}}")
+    for _ in 0..rng.below(4) { session.take_turn() }
+    for line in session.take_outgoing().lines() {
+      reply = json.parse(line)
+      if reply.at("id").as_int() is some(answered) { expect open.swap_remove(answered) }
+      newest_thread = max(newest_thread, reply.at("result").at("thread").as_int() else 0)
+    }
+
+    expect open == Set.of(session.debugger.threads.filter_map((_, thread) => thread.open_call()))
+  }
+}
