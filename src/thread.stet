@@ -24,6 +24,22 @@ pub type Thread {
   pub readonly stack: CallStack,
   pub readonly state: State = :stopped(:entry, none),
 }
+  // A step never runs on once the call that it began in has returned. So a thread that's at the
+  // step's own depth is still in that call, and not in a later one.
+  claim if @state is :running(run) and run.step is not none { @stack.depth() >= run.start_depth }
+
+  // Stepping over a call never stops inside it, unless a breakpoint, an error or a pause
+  // intervenes.
+  claim every method {
+    if old @state is :running(run) and run.step == :over and @state is :stopped(reason, _) {
+      @stack.depth() <= run.start_depth or reason is :breakpoint | :error | :pause
+    }
+  }
+
+  // A run keeps its call, its step and its starting depth until it ends.
+  claim every method {
+    if old @state is :running(run) and @state is :running(now) { now == run }
+  }
 
 pub fn Thread.new(id: ThreadId, take stack: CallStack) -> Thread { Thread { id, stack } }
 
@@ -40,6 +56,10 @@ pub fn Thread.require_stopped(self) fails Refusal {
 }
 
 pub fn Thread.resume(edit self, call: CallId, step: Step?) fails Refusal {
+  claim if succeeds {
+    @state == :running(Run { call, step, start_depth: old @stack.depth() })
+  }
+
   @require_stopped()
   if @state is :stopped(:error, _) {
     fail Refusal { code: :thread_failed, message: "thread {@id} can't go on after its error" }
@@ -64,6 +84,9 @@ pub fn Thread.advance(
   edit globals: Globals,
   edit printed: List<Text>,
 ) {
+  // Only a client pauses a thread.
+  claim @state is not :stopped(:pause, _)
+
   :running(run) = copy @state else panic("only a running thread takes a turn")
 
   progress = @stack.advance(functions, edit globals, edit printed) catch e {
@@ -86,6 +109,16 @@ fn state_on_arrival(
   breakpoints: Breakpoints,
   globals: Globals,
 ) -> State {
+  // A step over does stop, at the next statement that isn't inside a call.
+  claim if run.step == :over and arrival is :statement and stack.depth() <= run.start_depth {
+    result is :stopped(_, _)
+  }
+
+  // Whatever step is under way, a breakpoint stops the thread just when its condition says so.
+  claim (result is :stopped(:breakpoint, _))
+    == (arrival is :statement
+      and breakpoints.verdict(stack.top().line, stack.top().locals, globals) is not :pass)
+
   if arrival is :statement {
     match breakpoints.verdict(stack.top().line, stack.top().locals, globals) {
       :stop => return :stopped(:breakpoint, none)
