@@ -135,6 +135,7 @@ fn Compiler.statements(edit self, depth: Int) {
   @tokens().expect_symbol("\{")
   @tokens().expect_line_end()
   while not @tokens().is_at("}") {
+    // allow(may-not-terminate): each block is one deeper, and the depth is limited above
     @statement(depth)
     @tokens().expect_line_end()
   }

@@ -8,7 +8,10 @@ import ./value { Value, text_of }
 pub data Emitter { tokens: Tokens, scope: Scope, code: List<Instruction> = [] }
 
 // Adds code that leaves the value of the next expression on top of the operands.
-pub fn Emitter.expression(edit self) { @logical("or") }
+pub fn Emitter.expression(edit self) {
+  // allow(may-not-terminate): each level reads a token, and a statement's tokens are limited
+  @logical("or")
+}
 
 // Compiles the next expression by itself. It can't call a script's function, which might change a
 // global or never return.

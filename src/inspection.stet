@@ -114,6 +114,7 @@ fn parts_of(debugger: Debugger, handles: Handles, handle: Handle) -> List<(Key, 
       value_in_frame(debugger, target.thread, number, source).parts() else fail gone()
     }
     :part(parent, key) => {
+      // allow(may-not-terminate): a handle has only as many ancestors as a value has levels
       siblings = parts_of(debugger, handles, parent)
       (_, whole) = siblings.first_where(((other, _)) => other == key) else fail gone()
       whole.parts() else fail gone()
