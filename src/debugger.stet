@@ -29,6 +29,8 @@ pub fn Debugger.take_notices(edit self) -> List<Notice> { replace(edit @notices,
 
 // Replaces the script. The old one's threads are killed, and its breakpoints are cleared.
 pub fn Debugger.load(edit self, source: Str) fails Refusal {
+  claim if fails { identical(self, old self) }
+
   if source.size > max_source_size {
     fail Refusal { code: :over_limit, message: "a script is at most {max_source_size} bytes" }
   }
@@ -37,7 +39,7 @@ pub fn Debugger.load(edit self, source: Str) fails Refusal {
     fail Refusal { code: :compile_error, message: e.message, line: e.line }
   }
 
-  for id in @threads.keys() { _ = @kill(id) }
+  for id in @threads.keys() { _ = @kill_existing(id) }
   @script = script
   @breakpoints = Breakpoints.new()
 }
@@ -79,6 +81,10 @@ pub fn Debugger.require_thread(self, id: ThreadId) fails Refusal {
   fail Refusal { code: :unknown_thread, message: "there is no thread {id}" }
 }
 
+pub spec fn Debugger.is_stopped(self, id: ThreadId) -> Bool {
+  @threads.get(id) is some(found) and found.state is :stopped(_, _)
+}
+
 pub fn Debugger.require_stopped(self, id: ThreadId) fails Refusal {
   @require_thread(id)
   @threads[id].require_stopped()
@@ -99,6 +105,10 @@ pub fn Debugger.pause(edit self, id: ThreadId) -> Status fails Refusal {
 
 pub fn Debugger.kill(edit self, id: ThreadId) -> Status fails Refusal {
   @require_thread(id)
+  @kill_existing(id)
+}
+
+fn Debugger.kill_existing(edit self, id: ThreadId) -> Status {
   open_call = @threads[id].open_call()
   @threads[id].kill()
   @report(id, open_call)

@@ -23,11 +23,22 @@ pub type Handles {
   by_target: Map<Target, Handle> = Map(),
   pub readonly next: Handle = 1,
 }
+  claim every handle, _ in @targets { handle < @next }
+  claim every target, handle in @by_target { @targets.get(handle) == target }
+
+// Every handle that works now is either new, or already meant the same thing earlier.
+pub spec fn Handles.revives_none_of(self, earlier: Handles) -> Bool {
+  @next >= earlier.next and every handle, target in @targets {
+    handle >= earlier.next or earlier.targets.get(handle) == target
+  }
+}
 
 pub fn Handles.new() -> Handles { Handles {} }
 
 // Returns the target's handle if it has one, so that refreshing a view doesn't use up the limit.
 pub fn Handles.grant(edit self, target: Target) -> Handle fails Refusal {
+  claim if succeeds { @targets.get(result) == target }
+
   if @by_target.get(target) is some(known) { return known }
   if @targets.size >= max_handles {
     fail Refusal { code: :over_limit, message: "a session has at most {max_handles} handles" }

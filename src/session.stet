@@ -12,6 +12,11 @@ pub type Session {
   handles: Handles = Handles.new(),
   outgoing: Text = "",
 }
+  // Only a stopped thread has handles, so they're all gone once it resumes.
+  claim every _, target in @handles.targets { @debugger.is_stopped(target.thread) }
+
+  // A handle that's gone never works again.
+  claim every method { @handles.revives_none_of(old @handles) }
 
 pub fn Session.new() -> Session { Session {} }
 
@@ -46,6 +51,14 @@ fn Session.add_notices(edit self) {
 
 // Returns the call's result, or none if the call stays open.
 fn Session.perform(edit self, id: CallId, call: Call) -> RawJson? fails Refusal {
+  // Inspecting changes nothing that the script's future depends on, even if it fails.
+  claim if call is :threads | :stack(_) | :variables(_) | :evaluate(_) {
+    identical(@debugger, old @debugger)
+  }
+
+  claim if call is :variables(page) and not (old @handles.targets).has(page.handle) { fails }
+  claim if call is :run(run) and succeeds { not @debugger.is_stopped(run.thread) }
+
   match call {
     :hello => json.object().int("protocol", protocol.version).finish_raw()
     :load(load) => @load(load.source)
