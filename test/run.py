@@ -1,0 +1,177 @@
+#!/usr/bin/env python3
+"""Drives the built server over real sockets, at its largest sizes and under load.
+
+The program's path is in PROGRAM, and a free port in PORT.
+"""
+import json
+import os
+import socket
+import subprocess
+from concurrent.futures import ThreadPoolExecutor
+
+PORT = int(os.environ["PORT"])
+
+
+class Client:
+    def __init__(self, source):
+        self.socket = socket.create_connection(("127.0.0.1", PORT), timeout=30)
+        self.socket.setsockopt(socket.IPPROTO_TCP, socket.TCP_NODELAY, 1)
+        self.lines = self.socket.makefile("rb")
+        self.last_id = 0
+        self.replies = {}
+        self.output_count = 0
+        self.loaded = self.call("load", source=source)
+
+    def send(self, call, **fields):
+        self.last_id += 1
+        self.socket.sendall(json.dumps({"id": self.last_id, "call": call, **fields}).encode() + b"\n")
+        return self.last_id
+
+    def reply(self, call_id):
+        while call_id not in self.replies:
+            message = json.loads(self.lines.readline())
+            if "event" in message:
+                self.output_count += 1
+            else:
+                self.replies[message["id"]] = message
+        message = self.replies.pop(call_id)
+        assert "result" in message, message
+        return message["result"]
+
+    def call(self, call, **fields):
+        return self.reply(self.send(call, **fields))
+
+    def start(self, function, *args):
+        return self.call("start", function=function, args=[str(arg) for arg in args])["thread"]
+
+    def close(self):
+        self.lines.close()
+        self.socket.close()
+
+
+COUNTER = """let total = 0
+fn count(times) {
+  while times > 0 {
+    total = total + 1
+    times = times - 1
+  }
+}
+fn spin() {
+  while true {
+  }
+}
+fn chatter() {
+  while true {
+    print "and another thing"
+  }
+}
+"""
+
+
+def every_thread_at_once():
+    client = Client(COUNTER)
+    spinner = client.start("spin")
+    spinning = client.send("run", thread=spinner)
+    client.call("set_breakpoint", line=4, condition="times == 1")
+    threads = [client.start("count", 5000) for _ in range(31)]
+    for run in [client.send("run", thread=thread) for thread in threads]:
+        assert client.reply(run)["reason"] == "breakpoint"
+    assert client.call("evaluate", expression="total")["value"] == str(31 * 4999)
+    assert client.call("pause", thread=spinner) == client.reply(spinning)
+    client.close()
+
+
+def many_sessions():
+    with ThreadPoolExecutor(8) as pool:
+        for session in [pool.submit(every_thread_at_once) for _ in range(8)]:
+            session.result()
+
+
+def largest_script():
+    # JSON takes six bytes for each of these characters.
+    Client("#" + "\x01" * 65535).close()
+
+    client = Client("fn main() {\n" + "print 1\n" * 8190 + "}")
+    assert len(client.loaded["lines"]) == 8191
+    for call in [client.send("set_breakpoint", line=line, condition="false" + " or false" * 110)
+                 for line in range(2, 1002)]:
+        client.reply(call)
+    assert client.call("run", thread=client.start("main"))["state"] == "finished"
+    assert client.output_count == 8190
+    assert client.call("evaluate", expression="(" * 499 + "1" + ")" * 499)["value"] == "1"
+    client.close()
+
+
+def deepest_stack():
+    client = Client("fn down(n) {\n  down(n + 1)\n}")
+    thread = client.start("down", 1)
+    assert client.call("run", thread=thread)["message"] == "calls are nested more than 1000 deep"
+    frames = client.call("stack", thread=thread)["frames"]
+    depths = [client.call("variables", handle=frame["locals"])["variables"][0]["value"] for frame in frames]
+    assert depths == [str(n) for n in range(1000, 0, -1)]
+    client.close()
+
+
+def largest_value_and_slowest_statement():
+    client = Client("""let wide = []
+fn grow() {
+  let hundred = [%s]
+  while len(wide) < 19900 {
+    wide = wide + hundred
+  }
+  while true {
+    wide = wide + [[]]
+  }
+}
+fn grind() {
+  while true {
+    let sum = 0%s
+  }
+}""" % ("[], " * 100, " + len(wide + [])" * 120))
+    grower = client.start("grow")
+    assert client.call("run", thread=grower)["message"] == "a value's size is over 20000"
+
+    grinder = client.start("grind")
+    grinding = client.send("run", thread=grinder)
+    wide = client.call("evaluate", thread=grower, expression="wide")
+    names = []
+    for start in range(0, wide["count"], 1000):
+        page = client.call("variables", handle=wide["handle"], start=start, count=1000)
+        names += [variable["name"] for variable in page["variables"]]
+    assert names == [str(index) for index in range(19999)]
+    assert client.call("pause", thread=grinder) == client.reply(grinding)
+    client.close()
+
+
+def client_that_stops_reading():
+    deaf = Client(COUNTER)
+    chatterer = deaf.start("chatter")
+    chattering = deaf.send("run", thread=chatterer)
+    every_thread_at_once()
+    assert deaf.call("pause", thread=chatterer) == deaf.reply(chattering)
+    assert deaf.output_count > 0
+    deaf.close()
+
+
+def main():
+    command = [os.environ["PROGRAM"], "--listen", f"127.0.0.1:{PORT}"]
+    server = subprocess.Popen(command, stdout=subprocess.PIPE)
+    try:
+        assert server.stdout.readline().startswith(b"listening")
+        many_sessions()
+        largest_script()
+        deepest_stack()
+        largest_value_and_slowest_statement()
+        client_that_stops_reading()
+
+        busy = Client(COUNTER)
+        busy.send("run", thread=busy.start("spin"))
+        busy.call("hello")
+        server.terminate()
+        assert server.wait(10) == 0
+    finally:
+        server.kill()
+
+
+if __name__ == "__main__":
+    main()
