@@ -21,3 +21,20 @@
    condition that is false.
 6. No script, even one that never ends, keeps my other calls from being answered or my other threads
    from running.
+
+## Other rules
+
+- Rules 4 and 6 hold while the connection is open and the client reads. Closing it, or shutting the
+  server down, drops the open run calls unanswered.
+- A client that stops reading holds up only its own session, and is disconnected after 60 seconds
+  without progress. So is one that's silent for that long in the middle of a line. Between lines it
+  may be silent forever.
+- A request with an unknown field is refused, so that a misspelled `condition` isn't ignored.
+- When `pause`, `kill` or `load` ends a run call, the run call's reply comes first. So does a
+  thread's output before the reply that says where it stopped.
+- If a step ends on a breakpoint whose condition is true, the reason is `breakpoint`.
+- A breakpoint is checked as a thread arrives at its statement. Resuming there doesn't hit it again,
+  and nor does a return into that statement.
+- Thread ids and handles are never used twice in a session, even after a `load`. Asking for the same
+  thing again during one stop gives the same handle.
+- A refused `run` leaves the thread's handles working.

@@ -1,6 +1,161 @@
 # Script Debugging Sessions
 
-A debugging server for a tiny script language. It speaks one JSON object per line over TCP.
+A debugging server for a tiny script language, to build an editor's debugging panel against. Over one
+TCP connection you load a script, set conditional breakpoints and run several threads. A `run` call
+stays open until its thread stops, and your other calls are answered meanwhile.
 
     stet build
     tmp/main --listen 127.0.0.1:4711
+
+Each connection is a session of its own, which ends when you close either side of it. There's no
+sign-in, so listen only where you trust the callers. A script that fills every limit below can take
+about 600 MB. Set `STET_MEMORY=1G`, say, to end a session before the process passes that.
+
+## A session
+
+Each message is one JSON object on a line. Below, `>` marks what you send, and `<` what comes back.
+Call 4 stays open until the pause.
+
+    > {"id":1,"call":"load","source":"fn count(step) {\n  let seen = {sum: 0, steps: [step]}\n  while true {\n    seen.sum = seen.sum + step\n  }\n}"}
+    < {"id":1,"result":{"functions":["count"],"lines":[2,3,4,6]}}
+    > {"id":2,"call":"set_breakpoint","line":4,"condition":"seen.sum == 15"}
+    < {"id":2,"result":{"line":4}}
+    > {"id":3,"call":"start","function":"count","args":["2"]}
+    < {"id":3,"result":{"thread":1,"state":"stopped","reason":"entry","function":"count","line":1}}
+    > {"id":4,"call":"run","thread":1}
+    > {"id":5,"call":"start","function":"count","args":["5"]}
+    < {"id":5,"result":{"thread":2,"state":"stopped","reason":"entry","function":"count","line":1}}
+    > {"id":6,"call":"run","thread":2}
+    < {"id":6,"result":{"thread":2,"state":"stopped","reason":"breakpoint","function":"count","line":4}}
+    > {"id":7,"call":"stack","thread":2}
+    < {"id":7,"result":{"frames":[{"frame":0,"function":"count","line":4,"locals":1}],"globals":2}}
+    > {"id":8,"call":"variables","handle":1}
+    < {"id":8,"result":{"variables":[{"name":"step","type":"int","value":"5"},{"name":"seen","type":"record","value":"{sum: 15, steps: [5]}","count":2,"handle":3}],"total":2}}
+    > {"id":9,"call":"run","thread":2,"step":"over"}
+    < {"id":9,"result":{"thread":2,"state":"stopped","reason":"step","function":"count","line":3}}
+    > {"id":10,"call":"variables","handle":3}
+    < {"id":10,"error":{"code":"stale_handle","message":"this handle's thread has resumed or ended"}}
+    > {"id":11,"call":"pause","thread":1}
+    < {"id":4,"result":{"thread":1,"state":"stopped","reason":"pause","function":"count","line":3}}
+    < {"id":11,"result":{"thread":1,"state":"stopped","reason":"pause","function":"count","line":3}}
+
+That pause may find the thread on line 3 or on line 4.
+
+## The protocol
+
+A request has an integer `id` of your choosing, a `call`, and that call's fields. Its one reply has
+the same `id`, and a `result` or an `error`. A line that isn't a JSON object with an integer `id` gets
+an error whose `id` is null, and closes the connection. The only other message is
+`{"event":"output","thread":1,"text":"…"}`, for each `print`. A `?` marks an optional field.
+
+| Call | Fields | What it does | Result |
+|-|-|-|-|
+| `hello` | | Nothing | `protocol`, which is 1 |
+| `load` | `source` | Replaces the script, kills all threads and clears all breakpoints | `functions`, and the `lines` that can have a breakpoint |
+| `set_breakpoint` | `line`, `condition`? | Sets or replaces that line's breakpoint, for every thread | `line` |
+| `clear_breakpoint` | `line` | Removes it | `cleared`, which is false if there was none |
+| `start` | `function`, `args`? | Makes a thread, stopped at the function's header. Each argument is an expression | A status |
+| `run` | `thread`, `step`? | Resumes a stopped thread. `step` is `into`, `over` or `out` | A status, once the thread stops or ends |
+| `pause` | `thread` | Stops a running thread. One that has stopped already keeps its reason | A status |
+| `kill` | `thread` | Ends a thread | A status |
+| `threads` | | Lists the threads that haven't ended | `threads`, a list of statuses |
+| `stack` | `thread` | Lists a stopped thread's calls, with the innermost as frame 0 | `frames`, each with a `locals` handle, and a `globals` handle |
+| `variables` | `handle`, `start`?, `count`? | Lists `count` of a handle's parts (100 unless you say), skipping `start` | `variables`, and their `total` |
+| `evaluate` | `expression`, `thread`?, `frame`? | Evaluates in a stopped thread's frame (0 unless you say). With no `thread` it sees only globals, works at any time and gives no handle | A variable |
+
+**A status** has the `thread` and its `state`: `running`, `stopped`, `finished` (with the returned
+`value`) or `killed`. A stopped one has a `function`, a `line` and a `reason`: `entry`, `step`,
+`breakpoint`, `pause` or `error` (with a `message`). After an error a thread can be inspected and
+killed, but not run.
+
+**Steps.** A thread stops before a statement, or in a caller just after a return. `into` goes to the
+next such place. `over` goes to the next statement of the current call, and `out` passes them all.
+Both stop in the caller when the current call returns. Any other stop ends the step.
+
+**A variable** has a `name`, a `type` and a `value`, which is a preview that's cut at 120 bytes. A
+list or a record also has a `count` of its parts, and a `handle`. A handle works until its thread
+resumes or ends. One that leads into a global shows its current value, which other threads may change.
+
+**Expressions** that you send can't assign, or call the script's functions. If a condition fails or
+isn't a bool, the thread stops with the reason `breakpoint` and a `message`, and can be run again.
+
+**An error** has a `message` and a `code`: `bad_request`, `over_limit`, `server_full`,
+`compile_error` (with a `line`, from `load`), `evaluation_error`, `no_statement`, `unknown_function`,
+`unknown_thread`, `thread_ended`, `thread_running`, `thread_failed`, `unknown_frame`,
+`unknown_handle`, `stale_handle`, or `value_gone` if another thread has removed what a handle led to.
+
+## The language
+
+    let stock = {nuts: 10, sold: []}  # A global, which threads share.
+
+    fn sell(amounts) {
+      let i = 0
+      while i < len(amounts) {
+        if amounts[i] < 0 {
+          fail "can't sell " + str(amounts[i])
+        } else if not has_enough(amounts[i]) {
+          break
+        }
+        stock.nuts = stock.nuts - amounts[i]
+        stock.sold = stock.sold + [amounts[i]]
+        print stock
+        i = i + 1
+      }
+      return i
+    }
+
+    fn has_enough(amount) {
+      return stock.nuts >= amount
+    }
+
+- Each statement has its own line: `let`, an assignment, a call, `if`, `while`, `break`, `continue`,
+  `return`, `print` or `fail`. A list, a record or a call's arguments may span lines. A function
+  that reaches its closing brace returns `nil`.
+- The values are `nil`, bools, 64-bit ints, texts (with the escapes `\n`, `\"` and `\\`), lists and
+  records. They behave as copies, so changing one variable never changes another, and changing a list
+  takes time in proportion to its length. A record keeps the fields that it was made with.
+- From loosest to tightest, the operators are `or`, `and`, `not`, `== != < <= > >=`, `+ -`, `* / %`,
+  unary `-`, and `x[i]` or `x.name`. `+` also joins texts or lists. `/` rounds toward zero, and an
+  overflow is an error. `len` counts items or characters, and `str` makes a text.
+- A variable is declared above its uses, lasts to the end of its block, and can't hide another. A
+  global's first value can't use a variable or call the script's functions.
+- Running threads take turns, each going as far as one `into` step. So a statement that calls none of
+  the script's functions is never interrupted.
+
+## Limits
+
+A value's *size* counts 1 for it and each value inside it, and 1 for each byte of a text or a field's
+name. A thread that passes a limit stops with an error.
+
+| What | At most |
+|-|-|
+| A request line; a script | 512 KiB; 64 KiB |
+| An expression that you send, or all of a `start`'s arguments | 1,000 bytes |
+| A statement; a name; blocks inside each other | 1,000 tokens; 64 bytes; 32 |
+| A value | size 20,000, nested 32 deep |
+| All of one thread's values; all the globals | size 200,000 each |
+| Calls inside each other | 1,000 |
+| A session's threads; breakpoints; handles | 32; 1,000; 50,000 |
+| Variables in one reply | 1,000 |
+
+## What's proved, and what's tested
+
+Proved, for every call that returns:
+
+- A step over never stops deeper in the stack than it began, except for a breakpoint, an error or a
+  pause. It never runs on once the call that it began in has returned.
+- Only a stopped thread has handles, so a `run` that's accepted leaves its thread with none. A handle
+  that's gone never comes back, and `variables` refuses it.
+- Carrying out `threads`, `stack`, `variables` or `evaluate` leaves the globals, the threads, the
+  breakpoints and whose turn is next exactly as they were.
+- A `load` that's refused leaves the script and its threads as they were.
+
+Only tested:
+
+- What scripts compute, the lines and variables that are shown, and just where steps and conditional
+  breakpoints stop. Random scripts that work on ints are compared with a separate plain interpreter,
+  and the other values have example tests.
+- That each call is answered once, and that racing threads give the same output whether or not they're
+  inspected or have conditions that stay false.
+- The JSON, the limits, and that calls are answered while threads run. test/run.py drives the built
+  server with many threads and sessions, and with the largest script, stack and value.
