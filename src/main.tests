@@ -1,7 +1,7 @@
 // These tests run the real main on a simulated network and clock.
 import json
 import tasks
-import server/scenarios { checkpoint, send_sigterm, wait, write_bytes }
+import server/scenarios { checkpoint, send_sigterm, wait, write_bytes, write_bytes_until }
 
 with scenarios
 
@@ -132,6 +132,29 @@ test "a silent client keeps its session" {
     expect send("a", [hello]) == [hello_reply]
     wait(1h)
     expect send("a", [hello]) == [hello_reply]
+  })
+}
+
+test "part of a line is kept for its end, but not forever" {
+  with_server(() => {
+    expect write_bytes("a", hello + "\n" + hello[..5], 1s).bytes() == "{hello_reply}\n"
+    expect write_bytes("a", hello[5..] + "\n" + hello[..5], 1s).bytes() == "{hello_reply}\n"
+    expect not write_bytes("a", "", 50s).is_closed()
+    expect write_bytes("a", "", 20s).is_closed()
+  })
+}
+
+test "a client that stops reading is disconnected, and others are served meanwhile" {
+  with_server(() => {
+    chatter = "fn chatter() \{\nwhile true \{\nprint \"{"x".repeat(1000)}\"\n}\n}"
+    _ = send("deaf", [
+      `{"id":1,"call":"load","source":` + json.quote(chatter) + "}",
+      `{"id":2,"call":"start","function":"chatter"}`,
+    ])
+    _ = write_bytes_until("deaf", `{"id":3,"call":"run","thread":1}` + "\n", 1s, _ => true)
+    expect send("other", [hello]) == [hello_reply]
+    wait(2m)
+    expect write_bytes("deaf", "", 20ms).is_closed()
   })
 }
 
