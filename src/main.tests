@@ -107,6 +107,53 @@ test "sessions that run at the same time don't see each other" {
   })
 }
 
+const race = `
+  let log = ""
+  fn write(letter, count) {
+    while count > 0 {
+      let seen = log
+      log = seen + letter
+      count = count - 1
+    }
+  }
+  `
+
+// Leaves threads 1 and 2 at their entries. Run side by side, they overwrite each other's letters.
+fn start_race(connection: Str) {
+  replies = send(connection, [
+    `{"id":1,"call":"load","source":` + json.quote(race) + "}",
+    `{"id":2,"call":"start","function":"write","args":["\"a\"","3"]}`,
+    `{"id":3,"call":"start","function":"write","args":["\"b\"","3"]}`,
+  ])
+  expect replies.count(reply => reply.contains("result")) == 3
+}
+
+fn run_call(id: Int) -> Text { "\{\"id\":{10 * id},\"call\":\"run\",\"thread\":{id}}" }
+
+fn race_log(connection: Str) -> Text? {
+  replies = send(connection, [`{"id":4,"call":"evaluate","expression":"log"}`])
+  json.parse(replies[0]).at("result").at("value").as_text()
+}
+
+// Each kind of inspecting call, with one that's refused.
+const looks: List<Text> = [
+  `{"id":5,"call":"threads"}`,
+  `{"id":6,"call":"stack","thread":2}`,
+  `{"id":7,"call":"variables","handle":1}`,
+  `{"id":8,"call":"evaluate","expression":"log"}`,
+  `{"id":9,"call":"evaluate","thread":2,"expression":"count / 0"}`,
+]
+
+test "inspecting between two runs that are read together doesn't change their race" {
+  with_server(() => {
+    between = looks[..each(0..=looks.size)]
+    start_race("a")
+    lines = [run_call(1)] + between + [run_call(2)]
+    expect send("a", [lines.join("\n")]).size == lines.size
+    expect race_log("a") == `"bbb"`
+  })
+}
+
 test "a bad call is refused, and the connection carries on" {
   with_server(() => {
     replies = send("a", [`{"id":7,"call":"dance"}`, `{"id":8,"call":"hello","loud":true}`, hello])

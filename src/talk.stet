@@ -5,6 +5,7 @@ import server/listener
 import ./protocol
 import ./refusal { Refusal }
 import ./session { Session }
+import ./thread
 
 const max_line_size = 512 << 10
 
@@ -45,6 +46,10 @@ pub fn handle_connection(edit connection: listener.Connection) {
 // Answers each whole line that has arrived. Returns false if one wasn't a request, since the client
 // may then be speaking some other protocol.
 fn answer_calls(edit connection: listener.Connection, edit session: Session) -> Bool {
+  // No thread moves between calls that were read together. If one did, a call that only looks would
+  // give it a head start over a thread that a later call runs.
+  claim never uses thread.Thread.advance
+
   while connection.buffered().has('\n') {
     line = connection.read_line(max_line_size)
     id = protocol.read_id(line) else {
