@@ -6,7 +6,12 @@
   the Debug Adapter Protocol's, but it isn't that protocol.
 - The spec doesn't say whether threads share data. Here they share the script's globals, and a stop
   holds up only the thread that stopped. So the moment at which a thread is run or paused can change
-  the outcome of a script that has a race. Inspecting can't.
+  the outcome of a script that has a race.
+- The spec says that inspecting never changes what a script computes, and also that threads keep
+  running while calls are answered. So an inspecting call takes time, and can make a later `run`,
+  `pause` or other call land at a later moment, just as waiting would. That can change a race, and
+  rule 3 doesn't cover it. Ruling it out would take threads that move only when the client says so,
+  or a call that runs several at once. Is either wanted?
 - The spec doesn't say who may connect. There is no sign-in: each connection has its own script and
   threads, and a script can reach nothing outside them.
 
@@ -14,7 +19,8 @@
 
 1. Stepping over a call never stops inside it, unless a breakpoint, an error or a pause intervenes.
 2. A variable handle is refused once its thread resumes, and never works again.
-3. Inspecting values never changes what the script computes.
+3. Inspecting values never changes what the script computes. It changes no value, no thread and no
+   thread's turn, and no thread moves between calls that the server reads together.
 4. Every call is answered exactly once. A run call stays open until its thread stops, and then says
    where and why.
 5. A thread stops at a breakpoint whenever it gets there with the condition true, and never for a

@@ -121,6 +121,11 @@ isn't a bool, the thread stops with the reason `breakpoint` and a `message`, and
   global's first value can't use a variable or call the script's functions.
 - Running threads take turns, each going as far as one `into` step. So a statement that calls none of
   the script's functions is never interrupted.
+- How a race comes out depends on how many turns go by between your calls. None do between calls that
+  the server reads together, but a write of over 4 KiB may be read in parts, and the network may split
+  any write. So inspecting between two `run` calls can give the first thread a head start, as waiting
+  would. For a race that repeats exactly, begin each thread with an empty `while` that waits for a
+  global, and then run one more thread that sets it.
 
 ## Limits
 

@@ -87,6 +87,48 @@ def many_sessions():
             session.result()
 
 
+RACE = """let total = 0
+let is_open = false
+fn add(times) {
+  while not is_open {
+  }
+  while times > 0 {
+    let seen = total
+    total = seen + 1
+    times = times - 1
+  }
+}
+fn open_gate() {
+  is_open = true
+}
+"""
+
+
+def race_total(look_count):
+    """Inspecting delays the later run calls, so the threads wait in the script for each other."""
+    client = Client(RACE)
+    threads = [client.start("add", 100_000), client.start("add", 100_000), client.start("open_gate")]
+    bystander = client.start("add", 1)
+    globals_handle = client.call("stack", thread=bystander)["globals"]
+    runs = []
+    for thread in threads:
+        runs.append(client.send("run", thread=thread))
+        for _ in range(look_count):
+            looks = [client.send("threads"), client.send("stack", thread=bystander),
+                     client.send("variables", handle=globals_handle), client.send("evaluate", expression="total")]
+            for look in looks:
+                client.reply(look)
+    assert [client.reply(run)["state"] for run in runs] == ["finished"] * 3
+    total = client.call("evaluate", expression="total")["value"]
+    client.close()
+    return total
+
+
+def inspected_race():
+    # In lockstep, each thread overwrites every addition of the other.
+    assert [race_total(look_count) for look_count in (0, 25, 500)] == ["100000"] * 3
+
+
 def largest_script():
     # JSON takes six bytes for each of these characters.
     Client("#" + "\x01" * 65535).close()
@@ -159,6 +201,7 @@ def main():
     try:
         assert server.stdout.readline().startswith(b"listening")
         many_sessions()
+        inspected_race()
         largest_script()
         deepest_stack()
         largest_value_and_slowest_statement()
