@@ -30,6 +30,9 @@ pub fn Debugger.take_notices(edit self) -> List<Notice> { replace(edit @notices,
 // Replaces the script. The old one's threads are killed, and its breakpoints are cleared.
 pub fn Debugger.load(edit self, source: Str) fails Refusal {
   claim if fails { identical(self, old self) }
+  claim if succeeds {
+    every id: ThreadId { not @threads.has(id) }
+  }
 
   if source.size > max_source_size {
     fail Refusal { code: :over_limit, message: "a script is at most {max_source_size} bytes" }
@@ -39,7 +42,13 @@ pub fn Debugger.load(edit self, source: Str) fails Refusal {
     fail Refusal { code: :compile_error, message: e.message, line: e.line }
   }
 
-  for id in @threads.keys() { _ = @kill_existing(id) }
+  ids = @threads.keys()
+  for done, id in ids {
+    invariant every left, _ in @threads { ids[done..].has(left) }
+
+    _ = @kill_existing(id)
+  }
+
   @script = script
   @breakpoints = Breakpoints.new()
 }

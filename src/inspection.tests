@@ -82,6 +82,15 @@ test "a handle outlasts a refused call, a pause and other threads' runs" {
   expect client.expand(4).starts_with("order=")
 }
 
+test "a handle outlasts another thread's kill, and that thread's handles don't" {
+  var client = in_ship()
+  expect client.call("stack", `"thread":2`).ends_with(`"locals":4}],"globals":5}`)
+  if each(false, true) { expect client.call("run", `"thread":2`) == "open" }
+  expect client.call("kill", `"thread":2`).contains("killed")
+  expect client.expand(1) == "id=7"
+  expect client.expand(each(4, 5)) == "stale_handle"
+}
+
 test "a handle into a global shows what other threads have made of it" {
   var client = in_ship()
   expect client.expand(3) == "queue=[[1], [2]]#4"

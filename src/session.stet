@@ -18,6 +18,13 @@ pub type Session {
   // A handle that's gone never works again.
   claim every method { @handles.revives_none_of(old @handles) }
 
+  // A handle keeps its meaning for as long as its thread stays stopped, whatever the others do.
+  claim every method {
+    every handle, target in old @handles.targets {
+      if @debugger.is_stopped(target.thread) { @handles.targets.get(handle) == target }
+    }
+  }
+
 pub fn Session.new() -> Session { Session {} }
 
 // Carries out the call on a line of input.
