@@ -20,8 +20,26 @@ pub type Debugger {
   breakpoints: Breakpoints = Breakpoints.new(),
   next_id: ThreadId = 1,
   last_to_run: ThreadId = 0,
-  notices: List<Notice> = [],
+  pub readonly notices: List<Notice> = [],
 }
+  claim every id, _ in @threads { id < @next_id }
+
+  // A run call is never lost or answered twice: it leaves its thread just as a notice answers it.
+  claim every method except [resume, report, take_notices] {
+    every call: CallId { @answers_owed(call) == (old self).answers_owed(call) }
+  }
+
+// How many answers with this id are still to come, or are waiting in the notices. A client may use
+// one id for several calls.
+pub spec fn Debugger.answers_owed(self, call: CallId) -> Int {
+  @open_runs(call) + @notices.count(notice => notice.answers(call))
+}
+
+pub spec fn Debugger.open_runs(self, call: CallId) -> Int {
+  @threads.values().count(each => each.state is :running(run) and run.call == call)
+}
+
+pub spec fn Notice.answers(self, call: CallId) -> Bool { self is :run_ended(id, _) and id == call }
 
 pub fn Debugger.new() -> Debugger { Debugger {} }
 
@@ -101,6 +119,13 @@ pub fn Debugger.require_stopped(self, id: ThreadId) fails Refusal {
 
 // The call stays open until a notice answers it.
 pub fn Debugger.resume(edit self, id: ThreadId, call: CallId, step: Step? = none) fails Refusal {
+  claim if fails { identical(self, old self) }
+  claim if succeeds {
+    every other: CallId {
+      @answers_owed(other) == (old self).answers_owed(other) + if other == call { 1 } else { 0 }
+    }
+  }
+
   @require_thread(id)
   @threads[id].resume(call, step)
 }
@@ -153,6 +178,10 @@ fn Debugger.next_to_run(self) -> ThreadId? {
 // For a thread that isn't running: answers the call that was running it, if there was one, and
 // forgets the thread if it has ended.
 fn Debugger.report(edit self, id: ThreadId, open_call: CallId?) -> Status {
+  claim every call: CallId {
+    @answers_owed(call) == (old self).answers_owed(call) + if open_call == call { 1 } else { 0 }
+  }
+
   status = @threads[id].status()
   if open_call is some(call) { @notices.push(:run_ended(call, status)) }
   if @threads[id].has_ended() { @threads.retain((other, _) => other != id) }

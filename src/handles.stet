@@ -33,11 +33,19 @@ pub spec fn Handles.revives_none_of(self, earlier: Handles) -> Bool {
   }
 }
 
+// Every earlier handle still works, and any others are new ones for this thread.
+pub spec fn Handles.only_adds_to(self, earlier: Handles, id: ThreadId) -> Bool {
+  @revives_none_of(earlier)
+    and (every handle, target in earlier.targets { @targets.get(handle) == target })
+    and every handle, target in @targets { handle < earlier.next or target.thread == id }
+}
+
 pub fn Handles.new() -> Handles { Handles {} }
 
 // Returns the target's handle if it has one, so that refreshing a view doesn't use up the limit.
 pub fn Handles.grant(edit self, target: Target) -> Handle fails Refusal {
   claim if succeeds { @targets.get(result) == target }
+  claim @only_adds_to(old self, target.thread)
 
   if @by_target.get(target) is some(known) { return known }
   if @targets.size >= max_handles {

@@ -28,9 +28,14 @@ pub Page is Json
 
 pub fn list_stack(debugger: Debugger, edit handles: Handles, id: ThreadId) -> StackView
     fails Refusal {
+  claim handles.only_adds_to(old handles, id)
+  claim debugger.is_stopped(id) or (fails and identical(handles, old handles))
+
   debugger.require_stopped(id)
   var frames = List<FrameView>()
   for frame in reverse debugger.threads[id].stack.frames {
+    invariant handles.only_adds_to(old handles, id)
+
     number = frames.size
     locals = handles.grant(Target { thread: id, origin: :locals(number) })
     frames.push(FrameView {
@@ -52,10 +57,17 @@ pub fn expand(
   start: Size,
   count: Size,
 ) -> Page fails Refusal {
+  claim match (old handles).targets.get(handle) {
+    some(target) => handles.only_adds_to(old handles, target.thread)
+    none => fails and identical(handles, old handles)
+  }
+
   id = handles.target(handle).thread
   parts = parts_of(debugger, handles, handle)
   var variables = List<ValueView>()
   for index in start..min(start + count, parts.size) {
+    invariant handles.only_adds_to(old handles, id)
+
     (key, part) = parts[index]
     target = Target { thread: id, origin: :part(handle, key) }
     variables.push(view_with_handle(key.label(), part, target, edit handles))
@@ -71,6 +83,9 @@ pub fn evaluate_in_frame(
   frame: Int,
   source: Str,
 ) -> ValueView fails Refusal {
+  claim handles.only_adds_to(old handles, id)
+  claim debugger.is_stopped(id) or (fails and identical(handles, old handles))
+
   target = Target { thread: id, origin: :expression(frame, source) }
   view_with_handle(source, value_in_frame(debugger, id, frame, source), target, edit handles)
 }
