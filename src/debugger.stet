@@ -41,6 +41,13 @@ pub spec fn Debugger.open_runs(self, call: CallId) -> Int {
 
 pub spec fn Notice.answers(self, call: CallId) -> Bool { self is :run_ended(id, _) and id == call }
 
+// No thread but this one has changed, appeared or ended.
+pub spec fn Debugger.differs_only_in(self, earlier: Debugger, id: ThreadId) -> Bool {
+  every other: ThreadId {
+    other == id or identical(@threads.get(other), earlier.threads.get(other))
+  }
+}
+
 pub fn Debugger.new() -> Debugger { Debugger {} }
 
 pub fn Debugger.take_notices(edit self) -> List<Notice> { replace(edit @notices, []) }
@@ -79,6 +86,11 @@ pub fn Debugger.clear_breakpoint(edit self, line: Int) -> Bool { @breakpoints.cl
 
 // Makes a thread that's stopped at the entry of a function.
 pub fn Debugger.start(edit self, name: Str, take arguments: List<Value>) -> Status fails Refusal {
+  claim if fails { identical(self, old self) }
+  claim if succeeds {
+    @differs_only_in(old self, result.thread) and not (old @threads).has(result.thread)
+  }
+
   function = @script.functions.get(name)
     else fail Refusal { code: :unknown_function, message: "the script has no such function" }
   if function.argument_mismatch(arguments.size) is some(message) {
@@ -120,6 +132,7 @@ pub fn Debugger.require_stopped(self, id: ThreadId) fails Refusal {
 // The call stays open until a notice answers it.
 pub fn Debugger.resume(edit self, id: ThreadId, call: CallId, step: Step? = none) fails Refusal {
   claim if fails { identical(self, old self) }
+  claim @differs_only_in(old self, id)
   claim if succeeds {
     every other: CallId {
       @answers_owed(other) == (old self).answers_owed(other) + if other == call { 1 } else { 0 }
@@ -131,6 +144,10 @@ pub fn Debugger.resume(edit self, id: ThreadId, call: CallId, step: Step? = none
 }
 
 pub fn Debugger.pause(edit self, id: ThreadId) -> Status fails Refusal {
+  claim if fails { identical(self, old self) }
+  claim @differs_only_in(old self, id)
+  claim if (old self).is_stopped(id) { @is_stopped(id) }
+
   @require_thread(id)
   open_call = @threads[id].open_call()
   @threads[id].pause()
@@ -138,6 +155,10 @@ pub fn Debugger.pause(edit self, id: ThreadId) -> Status fails Refusal {
 }
 
 pub fn Debugger.kill(edit self, id: ThreadId) -> Status fails Refusal {
+  claim if fails { identical(self, old self) }
+  claim @differs_only_in(old self, id)
+  claim not @threads.has(id)
+
   @require_thread(id)
   @kill_existing(id)
 }
@@ -153,6 +174,11 @@ pub fn Debugger.is_busy(self) -> Bool { @next_to_run() is not none }
 // Takes the next running thread to the next place where it could stop. Threads take turns in the
 // order of their ids, so the clock has no say in how they interleave.
 pub fn Debugger.take_turn(edit self) {
+  // A stopped thread's calls and locals stay just as they are while the others run.
+  claim every id: ThreadId {
+    if (old self).is_stopped(id) { identical(@threads.get(id), (old @threads).get(id)) }
+  }
+
   id = @next_to_run() else return
   @last_to_run = id
   edit current = @threads[id]

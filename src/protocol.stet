@@ -62,12 +62,24 @@ pub fn read_call(line: [u8]) -> Call fails Refusal {
   request.body.value
 }
 
-pub fn result_line(id: CallId, result: json.RawJson) -> Text {
-  json.object().int("id", id).json("result", result).finish() + "\n"
+// What a session sends.
+pub type Message = result(CallId, json.RawJson) | error(CallId, Refusal) | output(ThreadId, Text)
+
+pub spec fn Message.answers(self, call: CallId) -> Bool {
+  match self {
+    :result(id, _) | :error(id, _) => id == call
+    :output(_, _) => false
+  }
 }
 
-pub fn output_line(id: ThreadId, text: Str) -> Text {
-  json.object().text("event", "output").int("thread", id).text("text", text).finish() + "\n"
+pub fn Message.line(self) -> Text {
+  match self {
+    :result(id, result) => json.object().int("id", id).json("result", result).finish() + "\n"
+    :error(id, refusal) => error_line(id, refusal)
+    :output(id, text) => {
+      json.object().text("event", "output").int("thread", id).text("text", text).finish() + "\n"
+    }
+  }
 }
 
 // The id is none for an error that ends the connection.

@@ -1,17 +1,21 @@
 // One client's debugging session: it turns calls into replies, and never waits.
 import json { RawJson }
+import ./compiler { Script }
 import ./debugger { Debugger }
 import ./handles { Handles }
 import ./inspection { evaluate_globally, evaluate_in_frame, expand, list_stack }
-import ./protocol { Call, CallId }
+import ./protocol { Call, CallId, Message }
 import ./refusal { Refusal }
 import ./watch { evaluate_once }
 
 pub type Session {
   debugger: Debugger = Debugger.new(),
   handles: Handles = Handles.new(),
-  outgoing: Text = "",
+  outgoing: List<Message> = [],
 }
+  // Nothing that the client has to be told is left behind in the debugger.
+  claim @debugger.notices.is_empty()
+
   // Only a stopped thread has handles, so they're all gone once it resumes.
   claim every _, target in @handles.targets { @debugger.is_stopped(target.thread) }
 
@@ -25,33 +29,63 @@ pub type Session {
     }
   }
 
+  // Only a call adds to the replies that are owed, and only sending takes one away.
+  claim every method except [receive, perform, take_outgoing] {
+    every id: CallId { @replies_owed(id) == (old self).replies_owed(id) }
+  }
+
+// How many replies with this id are waiting to be sent, or will be once a running thread stops.
+spec fn Session.replies_owed(self, id: CallId) -> Int {
+  @debugger.open_runs(id) + @outgoing.count(message => message.answers(id))
+}
+
 pub fn Session.new() -> Session { Session {} }
 
 // Carries out the call on a line of input.
 pub fn Session.receive(edit self, id: CallId, line: [u8]) {
-  result = @perform(id, protocol.read_call(line)) catch refusal {
-    return @outgoing.add(protocol.error_line(id, refusal))
+  // Whatever the line holds, it earns exactly one reply, and no other call gains or loses one.
+  claim every other: CallId {
+    @replies_owed(other) == (old self).replies_owed(other) + if other == id { 1 } else { 0 }
   }
 
-  @add_notices()
-  if result is some(body) { @outgoing.add(protocol.result_line(id, body)) }
+  result = @perform(id, protocol.read_call(line)) catch refusal {
+    return @outgoing.push(:error(id, refusal))
+  }
+
+  if result is some(body) { @outgoing.push(:result(id, body)) }
 }
 
 pub fn Session.is_busy(self) -> Bool { @debugger.is_busy() }
 
 pub fn Session.take_turn(edit self) {
   @debugger.take_turn()
-  @add_notices()
+  pass_on_notices(edit @debugger, edit @outgoing)
 }
 
 // Returns the lines that the client hasn't been sent yet.
-pub fn Session.take_outgoing(edit self) -> Text { replace(edit @outgoing, "") }
+pub fn Session.take_outgoing(edit self) -> Text {
+  claim result == (old @outgoing).map(message => message.line()).join("")
+  claim @outgoing.is_empty() and identical(@debugger, old @debugger)
 
-fn Session.add_notices(edit self) {
-  for notice in @debugger.take_notices() {
-    @outgoing.add(match notice {
-      :output(id, text) => protocol.output_line(id, text)
-      :run_ended(call, status) => protocol.result_line(call, json.encode_raw(status))
+  replace(edit @outgoing, []).map(message => message.line()).join("")
+}
+
+fn pass_on_notices(edit debugger: Debugger, edit outgoing: List<Message>) {
+  claim debugger.notices.is_empty() and identical(debugger.threads, old debugger.threads)
+  claim if (old debugger.notices).is_empty() {
+    identical(debugger, old debugger) and identical(outgoing, old outgoing)
+  }
+
+  claim every id: CallId {
+    outgoing.count(message => message.answers(id))
+      == (old outgoing).count(message => message.answers(id))
+        + (old debugger.notices).count(notice => notice.answers(id))
+  }
+
+  for notice in debugger.take_notices() {
+    outgoing.push(match notice {
+      :output(id, text) => :output(id, text)
+      :run_ended(call, status) => :result(call, json.encode_raw(status))
     })
   }
 }
@@ -66,9 +100,21 @@ fn Session.perform(edit self, id: CallId, call: Call) -> RawJson? fails Refusal 
   claim if call is :variables(page) and not (old @handles.targets).has(page.handle) { fails }
   claim if call is :run(run) and succeeds { not @debugger.is_stopped(run.thread) }
 
-  match call {
+  // A call stays open just if it's a run that was accepted.
+  claim if succeeds { (result is none) == (call is :run(_)) }
+  claim every other: CallId {
+    @replies_owed(other)
+      == (old self).replies_owed(other)
+        + if succeeds and call is :run(_) and other == id { 1 } else { 0 }
+  }
+
+  reply: RawJson? = match call {
     :hello => json.object().int("protocol", protocol.version).finish_raw()
-    :load(load) => @load(load.source)
+    :load(load) => {
+      @debugger.load(load.source)
+      @handles.release_all()
+      outline(@debugger.script)
+    }
     :set_breakpoint(set) => {
       @debugger.set_breakpoint(set.line, set.condition)
       json.object().int("line", set.line).finish_raw()
@@ -105,12 +151,13 @@ fn Session.perform(edit self, id: CallId, call: Call) -> RawJson? fails Refusal 
       none => evaluate_globally(@debugger, query.expression)
     })
   }
+
+  pass_on_notices(edit @debugger, edit @outgoing)
+  reply
 }
 
-fn Session.load(edit self, source: Str) -> RawJson {
-  @debugger.load(source)
-  @handles.release_all()
-  functions = @debugger.script.functions
+fn outline(script: Script) -> RawJson {
+  functions = script.functions
   lines = functions.values().flat_map(function => function.statement_lines())
   json.object().texts("functions", functions.keys()).ints("lines", lines).finish_raw()
 }
