@@ -1,7 +1,7 @@
 // Handles one connection: it passes each line to the session, and sends what the session says.
 import net
 import tasks
-import server/listener
+import server/listener { Connection }
 import ./protocol
 import ./refusal { Refusal }
 import ./session { Session }
@@ -24,8 +24,43 @@ pub const options: listener.Options = listener.Options {
   limits: tasks.Limits { cpu: :per_slice(10s), memory: 256 << 20 },
 }
 
+spec fn has_passed_on_every_line() -> Bool {
+  Session.receive.calls.size == Connection.read_line.calls.size
+}
+
+spec fn has_taken_all_said() -> Bool {
+  (after Session.receive returned _ { Session.take_outgoing called })
+    and after Session.take_turn returned _ { Session.take_outgoing called }
+}
+
+spec fn has_sent_all_taken() -> Bool {
+  Connection.send.calls.size == Session.take_outgoing.calls.size
+}
+
 // One task runs the session's threads and answers its calls, a little of each in turn.
-pub fn handle_connection(edit connection: listener.Connection) {
+pub fn handle_connection(edit connection: Connection) {
+  // Each line that's read goes to the session once, under its own id.
+  claim before Connection.read_line { has_passed_on_every_line() }
+  claim before Session.receive(_, id, line) {
+    last Connection.read_line returned read and read == line and protocol.read_id(line) == id
+  }
+
+  // What's taken from the session is sent once, as it is. The only other thing that's sent is the
+  // refusal of a line with no id.
+  claim before Session.take_outgoing { has_sent_all_taken() }
+  claim before Connection.send(_, bytes) {
+    last protocol.read_id returned none
+      or (last Session.take_outgoing returned lines and bytes == lines.bytes)
+  }
+
+  // No reply is held back while it waits for the client.
+  claim before Connection.wait_for_more_input_or { has_passed_on_every_line() }
+  claim before Connection.wait_for_more_input_or { has_taken_all_said() }
+  claim before Connection.wait_for_more_input_or { has_sent_all_taken() }
+  claim before Connection.wait_for_more_input_or {
+    after Connection.send returned _ { Connection.flush returned _ }
+  }
+
   var session = Session.new()
   loop {
     connection.mark_idle()
@@ -45,7 +80,7 @@ pub fn handle_connection(edit connection: listener.Connection) {
 
 // Answers each whole line that has arrived. Returns false if one wasn't a request, since the client
 // may then be speaking some other protocol.
-fn answer_calls(edit connection: listener.Connection, edit session: Session) -> Bool {
+fn answer_calls(edit connection: Connection, edit session: Session) -> Bool {
   // No thread moves between calls that were read together. If one did, a call that only looks would
   // give it a head start over a thread that a later call runs.
   claim never uses thread.Thread.advance
