@@ -22,12 +22,34 @@ pub type Debugger {
   last_to_run: ThreadId = 0,
   pub readonly notices: List<Notice> = [],
 }
-  claim every id, _ in @threads { id < @next_id }
+  claim every id, each in @threads { each.id == id and id < @next_id }
+  claim is_rising(@threads.keys()) and @threads.size <= 32
+
+  // Only a turn moves the line, so no call can send a thread to the back of it.
+  claim every method except [take_turn] { @last_to_run == old @last_to_run }
 
   // A run call is never lost or answered twice: it leaves its thread just as a notice answers it.
   claim every method except [resume, report, take_notices] {
     every call: CallId { @answers_owed(call) == (old self).answers_owed(call) }
   }
+
+spec fn is_rising(ids: [ThreadId]) -> Bool {
+  every later in 0..ids.size {
+    every earlier in 0..later { ids[earlier] < ids[later] }
+  }
+}
+
+// Threads wait in a line that goes up through the ids after the last to run, and then starts again.
+spec fn is_ahead(id: ThreadId, other: ThreadId, last_to_run: ThreadId) -> Bool {
+  if (id > last_to_run) == (other > last_to_run) { id < other } else { id > last_to_run }
+}
+
+// The most turns that others can take before this thread has one.
+spec fn Debugger.place_in_line(self, id: ThreadId) -> Int {
+  claim if @threads.has(id) { 0 <= result < 32 }
+
+  @threads.keys().count(other => is_ahead(other, id, @last_to_run))
+}
 
 // How many answers with this id are still to come, or are waiting in the notices. A client may use
 // one id for several calls.
@@ -124,6 +146,10 @@ pub spec fn Debugger.is_stopped(self, id: ThreadId) -> Bool {
   @threads.get(id) is some(found) and found.state is :stopped(_, _)
 }
 
+pub spec fn Debugger.is_running(self, id: ThreadId) -> Bool {
+  @threads.get(id) is some(found) and found.state is :running(_)
+}
+
 pub fn Debugger.require_stopped(self, id: ThreadId) fails Refusal {
   @require_thread(id)
   @threads[id].require_stopped()
@@ -169,7 +195,11 @@ fn Debugger.kill_existing(edit self, id: ThreadId) -> Status {
   @report(id, open_call)
 }
 
-pub fn Debugger.is_busy(self) -> Bool { @next_to_run() is not none }
+pub fn Debugger.is_busy(self) -> Bool {
+  claim result == any id: ThreadId { @is_running(id) }
+
+  @next_to_run() is not none
+}
 
 // Takes the next running thread to the next place where it could stop. Threads take turns in the
 // order of their ids, so the clock has no say in how they interleave.
@@ -177,6 +207,19 @@ pub fn Debugger.take_turn(edit self) {
   // A stopped thread's calls and locals stay just as they are while the others run.
   claim every id: ThreadId {
     if (old self).is_stopped(id) { identical(@threads.get(id), (old @threads).get(id)) }
+  }
+
+  // Each running thread either has this turn, or moves up the line.
+  claim every id: ThreadId {
+    if (old self).is_running(id) and id != @last_to_run {
+      @is_running(id) and @place_in_line(id) < (old self).place_in_line(id)
+    }
+  }
+
+  claim every id: ThreadId {
+    if (old self).is_running(id) {
+      any Thread.advance(moved) returned _ { moved.id == @last_to_run }
+    }
   }
 
   id = @next_to_run() else return
@@ -191,8 +234,28 @@ pub fn Debugger.take_turn(edit self) {
 }
 
 fn Debugger.next_to_run(self) -> ThreadId? {
+  claim if result is some(next) { @is_running(next) }
+  claim every id: ThreadId {
+    if @is_running(id) {
+      result is some(next) and not is_ahead(id, next, @last_to_run)
+    }
+  }
+
   var first: ThreadId? = none
   for id, candidate in @threads {
+    invariant if first is some(found) { @is_running(found) and found <= @last_to_run }
+    invariant if first is some(found) {
+      every left: ThreadId {
+        if _rest.has(left) { found < left }
+      }
+    }
+
+    invariant every passed: ThreadId {
+      if @is_running(passed) and not _rest.has(passed) {
+        passed <= @last_to_run and first is some(found) and found <= passed
+      }
+    }
+
     if candidate.state is not :running(_) { continue }
     if id > @last_to_run { return id }
     if first is none { first = id }

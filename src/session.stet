@@ -6,6 +6,7 @@ import ./handles { Handles }
 import ./inspection { evaluate_globally, evaluate_in_frame, expand, list_stack }
 import ./protocol { Call, CallId, Message }
 import ./refusal { Refusal }
+import ./thread { ThreadId }
 import ./watch { evaluate_once }
 
 pub type Session {
@@ -55,9 +56,15 @@ pub fn Session.receive(edit self, id: CallId, line: [u8]) {
   if result is some(body) { @outgoing.push(:result(id, body)) }
 }
 
-pub fn Session.is_busy(self) -> Bool { @debugger.is_busy() }
+pub fn Session.is_busy(self) -> Bool {
+  claim result == any id: ThreadId { @debugger.is_running(id) }
+
+  @debugger.is_busy()
+}
 
 pub fn Session.take_turn(edit self) {
+  claim Debugger.take_turn.calls.size == 1
+
   @debugger.take_turn()
   pass_on_notices(edit @debugger, edit @outgoing)
 }

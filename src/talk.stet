@@ -61,6 +61,20 @@ pub fn handle_connection(edit connection: Connection) {
     after Connection.send returned _ { Connection.flush returned _ }
   }
 
+  // Threads get a slice between any two waits, and no wait is long while one of them is running.
+  claim before Connection.wait_for_more_input_or {
+    after Connection.wait_for_more_input_or returned _ { run_slice called }
+  }
+
+  claim before Connection.wait_for_more_input_or(_, _, timeout) {
+    timeout <= 1ms or last Session.is_busy returned false
+  }
+
+  // And it looks for calls between any two slices.
+  claim before run_slice {
+    after run_slice returned _ { Connection.wait_for_more_input_or called }
+  }
+
   var session = Session.new()
   loop {
     connection.mark_idle()
@@ -104,10 +118,14 @@ fn answer_calls(edit connection: Connection, edit session: Session) -> Bool {
 }
 
 fn run_slice(edit session: Session) {
+  claim Session.take_turn.calls.size <= 10_000
+  claim Session.take_turn called or Session.is_busy returned false
+
   deadline = Clock.monotonic() + slice_time
   for _ in 0..max_slice_turns {
-    if not session.is_busy() or Clock.monotonic() >= deadline { return }
+    if not session.is_busy() { return }
     session.take_turn()
+    if Clock.monotonic() >= deadline { return }
   }
 }
 
