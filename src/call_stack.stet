@@ -20,6 +20,7 @@ pub type Frame {
 
 // The innermost call comes last.
 pub type CallStack { pub readonly frames: List<Frame> }
+  claim @frames.size > 0
 
 // The places where a thread can stop: before a statement, or in a caller that a call has just
 // returned to.
@@ -48,7 +49,11 @@ pub fn CallStack.advance(
   edit globals: Globals,
   edit printed: List<Text>,
 ) -> Progress fails ScriptError {
+  claim terminates
+
   loop {
+    decreases if @top().is_at_statement() { 0 } else { 1 }
+
     match @top().run(edit globals, edit printed) {
       :statement => return :arrived(:statement)
       :call(name, arguments) => @enter(functions[name], arguments)
@@ -73,12 +78,21 @@ fn CallStack.enter(edit self, take function: Frozen<Function>, take arguments: L
   @frames.push(frame)
 }
 
+spec fn Frame.is_at_statement(self) -> Bool { @function.code.get(@next) is some(:statement(_, _)) }
+
 // Why a frame can't go on by itself.
 type Handover = statement | call(Text, List<Value>) | leave(Value)
 
 fn Frame.run(edit self, edit globals: Globals, edit printed: List<Text>) -> Handover {
+  claim terminates
+  claim if (old self).is_at_statement() and succeeds { result is :statement }
+
   function = copy @function
   loop {
+    invariant identical(@function, function)
+    invariant not (old self).is_at_statement() or @is_at_statement()
+    decreases if @is_at_statement() { 0 } else { 1 + max(function.code.size - @next, 0) }
+
     instruction = function.code[@next]
     @next += 1
     match instruction {

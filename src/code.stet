@@ -44,6 +44,12 @@ pub data Function {
   locals: List<Local>,
   code: List<Instruction>,
 }
+  // A function begins with a statement, and so does each loop. That's what brings a turn to an end.
+  where code.first() is some(:statement(_, _)) and every at, instruction in code {
+    if instruction is :jump(target) | :jump_unless(target) {
+      target > at or code[target] is :statement(_, _)
+    }
+  }
 
 pub type Functions = Map<Text, Frozen<Function>>
 

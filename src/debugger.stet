@@ -204,6 +204,9 @@ pub fn Debugger.is_busy(self) -> Bool {
 // Takes the next running thread to the next place where it could stop. Threads take turns in the
 // order of their ids, so the clock has no say in how they interleave.
 pub fn Debugger.take_turn(edit self) {
+  // No script can keep its turn, whatever its loops, its calls or its breakpoints' conditions do.
+  claim terminates
+
   // A stopped thread's calls and locals stay just as they are while the others run.
   claim every id: ThreadId {
     if (old self).is_stopped(id) { identical(@threads.get(id), (old @threads).get(id)) }
@@ -224,6 +227,14 @@ pub fn Debugger.take_turn(edit self) {
 
   id = @next_to_run() else return
   @last_to_run = id
+
+  // This thread has gone from the front of the line to the back.
+  prove every other: ThreadId {
+    if @is_running(other) and other != id {
+      @place_in_line(other) < (old self).place_in_line(other)
+    }
+  }
+
   edit current = @threads[id]
   open_call = current.open_call()
   var printed = List<Text>()
@@ -270,6 +281,9 @@ fn Debugger.report(edit self, id: ThreadId, open_call: CallId?) -> Status {
   claim every call: CallId {
     @answers_owed(call) == (old self).answers_owed(call) + if open_call == call { 1 } else { 0 }
   }
+
+  claim @differs_only_in(old self, id)
+  claim every other: ThreadId { @place_in_line(other) <= (old self).place_in_line(other) }
 
   status = @threads[id].status()
   if open_call is some(call) { @notices.push(:run_ended(call, status)) }
