@@ -29,6 +29,10 @@ pub type Call =
 
 pub Call is Json { tag = :member("call") }
 
+pub spec fn Call.only_looks(self) -> Bool {
+  self is :threads | :stack(_) | :variables(_) | :evaluate(_)
+}
+
 pub type Expression = Text where it.size <= max_expression_size
 
 pub data Load { source: Text }

@@ -49,6 +49,15 @@ pub fn Session.receive(edit self, id: CallId, line: [u8]) {
     @replies_owed(other) == (old self).replies_owed(other) + if other == id { 1 } else { 0 }
   }
 
+  // A line that inspects, or that's refused, changes nothing that the script's future depends on.
+  claim if protocol.read_call(line) returns call and call.only_looks() {
+    identical(@debugger, old @debugger)
+  }
+
+  claim if @outgoing.last() is some(:error(_, _)) and @outgoing.size > (old @outgoing).size {
+    identical(@debugger, old @debugger)
+  }
+
   result = @perform(id, protocol.read_call(line)) catch refusal {
     return @outgoing.push(:error(id, refusal))
   }
@@ -99,10 +108,8 @@ fn pass_on_notices(edit debugger: Debugger, edit outgoing: List<Message>) {
 
 // Returns the call's result, or none if the call stays open.
 fn Session.perform(edit self, id: CallId, call: Call) -> RawJson? fails Refusal {
-  // Inspecting changes nothing that the script's future depends on, even if it fails.
-  claim if call is :threads | :stack(_) | :variables(_) | :evaluate(_) {
-    identical(@debugger, old @debugger)
-  }
+  // Inspecting changes nothing that the script's future depends on, and nor does a refused call.
+  claim if call.only_looks() or fails { identical(@debugger, old @debugger) }
 
   claim if call is :variables(page) and not (old @handles.targets).has(page.handle) { fails }
   claim if call is :run(run) and succeeds { not @debugger.is_stopped(run.thread) }
@@ -167,4 +174,24 @@ fn outline(script: Script) -> RawJson {
   functions = script.functions
   lines = functions.values().flat_map(function => function.statement_lines())
   json.object().texts("functions", functions.keys()).ints("lines", lines).finish_raw()
+}
+
+// All that inspecting leaves behind is handles and replies. This is here for its claim: neither has
+// any say in what a later call or turn does to the script.
+pub fn ignores_past_inspection(
+  take quiet: Session,
+  take prying: Session,
+  id: CallId,
+  call: Call,
+) -> ProofOnly<Bool> {
+  proved require identical(quiet.debugger, prying.debugger)
+  claim result
+
+  var a = quiet, b = prying
+  _ = a.perform(id, call) catch _ {}
+  _ = b.perform(id, call) catch _ {}
+  spec agree_after_call = identical(a.debugger, b.debugger)
+  a.take_turn()
+  b.take_turn()
+  proof_only(agree_after_call and identical(a.debugger, b.debugger))
 }
