@@ -14,10 +14,22 @@ pub type Breakpoints { conditions: Map<Int, Watch?> = Map() }
 // A condition that can't be evaluated stops the thread too, or the mistake would go unseen.
 pub type Verdict = pass | stop | broken_condition(message: Text)
 
+spec fn Breakpoints.differs_only_at(self, earlier: Breakpoints, line: Int) -> Bool {
+  every other: Int {
+    other == line or identical(@conditions.get(other), earlier.conditions.get(other))
+  }
+}
+
 pub fn Breakpoints.new() -> Breakpoints { Breakpoints {} }
 
 // Replaces any breakpoint that the line already has.
 pub fn Breakpoints.set(edit self, script: Script, line: Int, condition: Text?) fails Refusal {
+  claim if succeeds {
+    @conditions.has(line) and (@conditions[line] is none) == (condition is none)
+  }
+
+  claim @differs_only_at(old self, line)
+
   function = script.function_with_statement(line)
     else fail Refusal { code: :no_statement, message: "no statement begins on line {line}" }
   if @conditions.size >= max_breakpoints and not @conditions.has(line) {
@@ -32,10 +44,25 @@ pub fn Breakpoints.set(edit self, script: Script, line: Int, condition: Text?) f
 }
 
 // Returns whether the line had a breakpoint.
-pub fn Breakpoints.clear(edit self, line: Int) -> Bool { @conditions.swap_remove(line) is not none }
+pub fn Breakpoints.clear(edit self, line: Int) -> Bool {
+  claim not @conditions.has(line) and @differs_only_at(old self, line)
+
+  @conditions.swap_remove(line) is not none
+}
 
 // Decides for a thread that's about to run the statement on `line`.
 pub fn Breakpoints.verdict(self, line: Int, locals: [Value], globals: Globals) -> Verdict {
+  claim match @conditions.get(line) {
+    none => result is :pass
+    some(none) => result is :stop
+    some(some(watch)) => if watch.value(locals, globals) returns answer
+        and answer is :bool(is_true) {
+      if is_true { result is :stop } else { result is :pass }
+    } else {
+      result is :broken_condition(_)
+    }
+  }
+
   if not @conditions.has(line) { return :pass }
   condition = @conditions[line] else return :stop
   is_met = truth_of(condition.value(locals, globals)) catch e {

@@ -114,6 +114,18 @@ fn Session.perform(edit self, id: CallId, call: Call) -> RawJson? fails Refusal 
   claim if call is :variables(page) and not (old @handles.targets).has(page.handle) { fails }
   claim if call is :run(run) and succeeds { not @debugger.is_stopped(run.thread) }
 
+  // A thread that can go on is never refused a run, and takes the step that was asked for.
+  claim if call is :run(run) and (old @debugger).threads.get(run.thread) is some(was) {
+    succeeds == (was.state is :stopped(reason, _) and reason is not :error)
+      and if succeeds {
+        @debugger.threads.get(run.thread) is some(now)
+          and now.state is :running(started)
+          and started.call == id
+          and started.step == run.step
+          and started.start_depth == was.stack.frames.size
+      }
+  }
+
   // A call stays open just if it's a run that was accepted.
   claim if succeeds { (result is none) == (call is :run(_)) }
   claim every other: CallId {

@@ -87,6 +87,11 @@ pub fn Thread.advance(
   // Only a client pauses a thread.
   claim @state is not :stopped(:pause, _)
 
+  // Each arrival at a statement stops at a breakpoint just when that line's verdict says so.
+  claim (@state is :stopped(:breakpoint, _))
+    == (last CallStack.advance returned :arrived(:statement)
+      and breakpoints.verdict(@stack.top().line, @stack.top().locals, globals) is not :pass)
+
   :running(run) = copy @state else panic("only a running thread takes a turn")
 
   progress = @stack.advance(functions, edit globals, edit printed) catch e {
