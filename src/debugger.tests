@@ -1,4 +1,5 @@
 import random
+import ./datum { Datum, Variables }
 import ./model { Sample, Visit }
 
 const racing = `
@@ -233,52 +234,56 @@ test "the number of breakpoints is limited" {
   expect debugger.set_breakpoint(1002) fails Refusal { code: :over_limit, .. }
 }
 
+fn datum_of(real: Value) -> Datum {
+  match real {
+    :nil => :nil
+    :bool(flag) => :bool(flag)
+    :int(number) => :int(number)
+    :text(text) => :text(text.value)
+    :list(list) => :list(list.items.map(item => datum_of(item)))
+    :record(record) =>
+      :record(Map.of_pairs(record.fields.map((name, field) => (name, datum_of(field)))))
+  }
+}
+
+fn are_same(names: [Text], values: [Value], expected: Variables) -> Bool {
+  names == expected.keys() and values.map(each => datum_of(each)) == expected.values()
+}
+
 fn Debugger.is_at(self, visit: Visit) -> Bool {
   stack = @threads[1].stack
   frame = stack.top()
-  frame.line == visit.line
+  frame.line == visit.top().line
     and stack.depth() == visit.calls.size
-    and frame.function.local_names(frame.line) == visit.locals.keys()
-    and frame.locals == visit.locals.values().map(number => Value.int(number))
-    and @script.globals.values == [:int(visit.g)]
-}
-
-// Says where a step ends by which call a visit is in, and not by its depth.
-fn ends_step(step: Step?, calls_at_start: [Int], visit: Visit) -> Bool {
-  own_call = calls_at_start[calls_at_start.size - 1]
-  has_returned = not visit.calls.has(own_call)
-  match step {
-    none => false
-    :into => true
-    :over => has_returned or (visit.calls.last() == own_call and not visit.is_return)
-    :out => has_returned
-  }
+    and are_same(frame.function.local_names(frame.line), frame.locals, visit.top().locals)
+    and are_same(@script.globals.names, @script.globals.values, visit.globals)
 }
 
 test "random scripts stop, print and finish as the plain interpreter says" (seed: u32) {
   sample = Sample.new(seed)
   history = sample.history(2)
+  visits = history[..history.size - 1]
   var debugger = loaded(sample.source()), rng = random.new(seed)
   _ = debugger.start("f0", [:int(2)])
 
   // Each line's condition is `n == it`.
-  var wanted_n = Map<Int, Int>()
+  var wanted_n = Map<Int, Datum>()
   for _ in 0..rng.below(4) {
-    line = history.visits[rng.below(history.visits.size)].line
-    wanted_n[line] = rng.below(3)
-    debugger.set_breakpoint(line, "n == {wanted_n[line]}")
+    line = visits[rng.below(visits.size)].top().line
+    wanted_n[line] = :int(rng.below(3))
+    debugger.set_breakpoint(line, "n == {wanted_n[line].source()}")
   }
 
   steps: List<Step?> = [:into, :into, :into, :into, :over, :over, :over, :over, :out, none]
-  var step: Step? = :into, calls_at_start: List<Int> = [0]
+  var step: Step? = :into, own_call = 0
   debugger.resume(1, 0, step)
-  for visit in history.visits {
+  for visit in visits {
     debugger.take_turn()
     expect debugger.is_at(visit)
-    reason: thread.Reason? = if not visit.is_return
-        and wanted_n.get(visit.line) == visit.locals["n"] {
+    reason: thread.Reason? = if visit.event is :statement
+        and wanted_n.get(visit.top().line) == visit.top().locals["n"] {
       :breakpoint
-    } else if ends_step(step, calls_at_start, visit) {
+    } else if visit.ends_step(step, own_call) {
       :step
     } else {
       none
@@ -288,12 +293,19 @@ test "random scripts stop, print and finish as the plain interpreter says" (seed
     if reason is none and rng.below(20) > 0 { continue }
     expect debugger.pause(1).reason == (reason else :pause)
     step = steps[rng.below(steps.size)]
-    calls_at_start = visit.calls
+    own_call = visit.top().number
     debugger.resume(1, 0, step)
   }
 
   happenings = debugger.happenings()
-  expect happenings.last() == "0: finished {history.result}"
+  ending = history[history.size - 1]
+  if ending.event is :finished(result) {
+    expect happenings.last() == "0: finished {result}"
+  } else {
+    expect happenings[happenings.size - 1].starts_with("0: error line {ending.top().line} ")
+    expect debugger.is_at(ending)
+  }
+
   expect happenings.filter(line => line.contains("printed"))
-    == history.printed.map(number => "1 printed {number}")
+    == history.flat_map(visit => visit.printed).map(text => "1 printed {text}")
 }
