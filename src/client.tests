@@ -15,12 +15,18 @@ pub fn Client.new(source: Str, functions: [Str]) -> Client {
   client
 }
 
-// Makes a call and returns its result, its error's code, or "open". No thread takes a turn.
-pub fn Client.call(edit self, name: Str, fields: Str) -> Text {
+// Makes a call and returns every line that the session sends. No thread takes a turn.
+pub fn Client.send(edit self, name: Str, fields: Str) -> Text {
   @last_id += 1
   comma = if fields.is_empty() { "" } else { "," }
   @session.receive(@last_id, "\{\"id\":{@last_id},\"call\":\"{name}\"{comma}{fields}}")
-  for line in @session.take_outgoing().lines() {
+  @session.take_outgoing()
+}
+
+// Makes a call and returns its result, its error's code, or "open".
+pub fn Client.call(edit self, name: Str, fields: Str) -> Text {
+  lines = @send(name, fields)
+  for line in lines.lines() {
     reply = json.parse(line)
     if reply.at("id").as_int() != @last_id { continue }
     return reply.at("error").at("code").as_text() else reply.at("result").json()

@@ -61,6 +61,7 @@ pub fn first_globals() -> Variables {
 pub type Sample {
   rng: random.Rng,
   lines: List<Text> = first_globals().map((name, first) => "let {name} = {first.source()}"),
+  header_lines: List<Int> = [],
   bodies: List<List<Statement>> = [],
 }
 
@@ -124,7 +125,7 @@ fn Sample.simple(edit self, text: Str, take action: Action) -> Statement {
 }
 
 fn Sample.add_function(edit self, index: Int) {
-  _ = @add_line("fn f{index}(n) \{")
+  @header_lines.push(@add_line("fn f{index}(n) \{"))
   line = @add_line("if n < 1 \{")
   base_case = @simple("return 1", :leave(number(1)))
   _ = @add_line("}")
@@ -284,9 +285,9 @@ fn Sample.counted_loop(edit self, counter: Str, scope: Scope, depth: Int) -> Lis
 }
 
 // A call in progress. No two of a thread's calls get the same number.
-pub data Activation { number: Int, function: Text, line: Int = 0, locals: Variables }
+pub data Activation { number: Int, function: Text, line: Int, locals: Variables }
 
-pub type Event = statement | returned | crashed | finished(Int)
+pub type Event = entry | statement | returned | crashed | finished(Int)
 
 // How things stand after one turn, and what it printed. The outermost call comes first.
 pub data Visit { event: Event, calls: List<Activation>, globals: Variables, printed: List<Text> }
@@ -296,6 +297,7 @@ pub fn Visit.top(self) -> read Activation { @calls[@calls.size - 1] }
 type Interpreter {
   sample: Sample,
   globals: Variables = first_globals(),
+  found: [Variables] = [],  // The globals as each turn begins, if other threads share them.
   calls: List<Activation> = [],
   call_count: Int = 0,
   printed: List<Text> = [],
@@ -307,24 +309,57 @@ type Flow = onward | exit_loop | restart_loop | leave(Int)
 // The script has used an item that its list doesn't have.
 type Crash {}
 
+// The thread has had all of its turns so far.
+type Suspended {}
+
 // Runs f0(n) by itself.
 pub fn Sample.history(self, n: Int) -> List<Visit> {
   var interpreter = Interpreter { sample: self }
-  ending = Event.finished(interpreter.call(0, n)) catch Crash(_) { :crashed }
-  interpreter.visit(ending)
-  interpreter.visits
+  interpreter.run(0, n)
+}
+
+// Says where a thread is after one turn for each item of `found`. It runs the thread again from its
+// start, so that nothing here has to keep a half-done statement between turns.
+pub fn Sample.after_turns(self, function: Int, n: Int, found: [Variables]) -> Visit {
+  globals = found.first() else {
+    calls = [@activation(0, function, n)]
+    return Visit { event: :entry, calls, globals: Map(), printed: [] }
+  }
+
+  var interpreter = Interpreter { sample: self, globals, found }
+  interpreter.run(function, n)[found.size - 1]
+}
+
+fn Sample.activation(self, number: Int, function: Int, n: Int) -> Activation {
+  locals: Variables = Map.of_pairs([("n", Datum.int(n))])
+  Activation { number, function: "f{function}", line: @header_lines[function], locals }
+}
+
+fn Interpreter.run(edit self, function: Int, n: Int) -> List<Visit> {
+  ending = Event.finished(@call(function, n)) catch e {
+    if e is Suspended(_) { return @visits }
+    :crashed
+  }
+
+  @record(ending)
+  @visits
 }
 
 fn Interpreter.here(self) -> edit Activation { @calls[@calls.size - 1] }
 
-fn Interpreter.visit(edit self, event: Event) {
+fn Interpreter.record(edit self, event: Event) {
   printed = replace(edit @printed, [])
   @visits.push(Visit { event, calls: @calls, globals: @globals, printed })
 }
 
+// Ends a turn, and begins the next.
+fn Interpreter.visit(edit self, event: Event) {
+  @record(event)
+  if not @found.is_empty() { @globals = @found.get(@visits.size) else fail Suspended {} }
+}
+
 fn Interpreter.call(edit self, function: Int, n: Int) -> Int {
-  locals: Variables = Map.of_pairs([("n", Datum.int(n))])
-  @calls.push(Activation { number: @call_count, function: "f{function}", locals })
+  @calls.push(@sample.activation(@call_count, function, n))
   @call_count += 1
   :leave(result) = @block(@sample.bodies[function]) else panic("every function ends with a return")
   _ = @calls.pop()
