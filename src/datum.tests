@@ -21,6 +21,22 @@ pub fn Datum.printed(self) -> Text {
   if self is :text(text) { text } else { @source() }
 }
 
+pub fn Datum.preview(self) -> Text {
+  whole = @source()
+  if whole.size > 120 { "{whole.first_bytes(120)}…" } else { whole }
+}
+
+pub fn Datum.type_name(self) -> Str {
+  match self {
+    :nil => "nil"
+    :bool(_) => "bool"
+    :int(_) => "int"
+    :text(_) => "text"
+    :list(_) => "list"
+    :record(_) => "record"
+  }
+}
+
 // A list's items are named by their positions.
 pub fn Datum.parts(self) -> Variables? {
   match self {

@@ -126,7 +126,9 @@ fn parts_of(debugger: Debugger, handles: Handles, handle: Handle) -> List<(Key, 
       named(frame.function.local_names(frame.line), frame.locals)
     }
     :expression(number, source) => {
-      value_in_frame(debugger, target.thread, number, source).parts() else fail gone()
+      // It worked when the handle was granted, so only a change to a global can make it fail now.
+      whole = value_in_frame(debugger, target.thread, number, source) catch _ { fail gone() }
+      whole.parts() else fail gone()
     }
     :part(parent, key) => {
       // allow(may-not-terminate): a handle has only as many ancestors as a value has levels

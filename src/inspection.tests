@@ -100,6 +100,14 @@ test "a handle into a global shows what other threads have made of it" {
   expect client.expand(6) == "value_gone"
 }
 
+test "an expression's handle is gone while another thread has removed what it led to" {
+  replacement = each("[[8, 9]]", "[1, 2]", "nil")
+  var client = Client.new(orders.replace("[[8, 9]]", replacement), ["main", "drain"])
+  expect client.call("evaluate", `"thread":1,"expression":"queue[1]"`).ends_with(`"handle":1}`)
+  expect client.run(2).contains("finished")
+  expect client.expand(1) == "value_gone"
+}
+
 test "an expression is evaluated in a frame, and its value can be expanded" {
   var client = in_ship()
   expect client.call("evaluate", `"thread":1,"expression":"id * 2"`)

@@ -4,6 +4,7 @@ import json
 import random
 import ./client { Client }
 import ./datum { Datum, Variables }
+import ./inspection { Page, StackView, ValueView }
 import ./model { Sample, Visit, first_globals }
 import ./stepping { Step }
 
@@ -41,6 +42,10 @@ fn PlainThread.status(self) -> Text {
   "stopped {@reason} {@visit.top().function} {@visit.top().line}"
 }
 
+// What a handle stands for: a path that starts among a frame's variables, or with no frame, among
+// the globals. The first `evaluated` of its names were sent as an expression.
+data Lead { thread: Int, frame: Int?, path: List<Text> = [], evaluated: Int = 0 }
+
 type Lockstep {
   client: Client,
   sample: Sample,
@@ -50,6 +55,8 @@ type Lockstep {
   started_count: Int = 0,
   last_to_run: Int = 0,
   breakpoints: Map<Int, Trigger> = Map(),
+  handles: Map<Int, Lead> = Map(),
+  stale_handles: List<Int> = [],
 }
 
 // Lists the values on each line of output, apart from the wording of a message.
@@ -99,6 +106,7 @@ fn Lockstep.run(edit self, id: Int) {
     []
   }
 
+  if expected.is_empty() { @release_handles(id) }
   step_field = step.map(kind => ",\"step\":\"{kind.name}\"") else ""
   @expect_call("run", "\"thread\":{id}{step_field}", expected)
 }
@@ -114,6 +122,7 @@ fn Lockstep.stop(edit self, id: Int, reason: Str) -> List<Text> {
 fn Lockstep.end(edit self, id: Int, status: Str) -> List<Text> {
   run = copy @threads[id].run
   @threads.retain((other, _) => other != id)
+  @release_handles(id)
   if run is some(open) { ["{open.id} {id} {status}"] } else { [] }
 }
 
@@ -165,9 +174,115 @@ fn Lockstep.plain_turn(edit self) -> List<Text> {
 
 fn Lockstep.take_turn(edit self) { expect summaries(@client.wait(1)) == @plain_turn() }
 
-fn Lockstep.act(edit self) {
-  while @threads.size < 3 { @start() }
-  id = @threads.keys()[@rng.below(@threads.size)]
+fn Lockstep.release_handles(edit self, id: Int) {
+  @stale_handles += @handles.filter_map((handle, lead) => if lead.thread == id {
+    handle
+  } else {
+    none
+  })
+
+  @handles.retain((_, lead) => lead.thread != id)
+}
+
+// During one stop, each thing has one handle. No number ever stands for two things.
+fn Lockstep.note_handle(edit self, handle: Int, lead: Lead) {
+  expect not @stale_handles.has(handle)
+  expect @handles.all((other, known) => (other == handle) == (known == lead))
+  @handles[handle] = lead
+}
+
+// Returns none if another thread has removed it.
+fn Lockstep.value_of(self, lead: Lead) -> Datum? {
+  frame = lead.frame else return Datum.record(@globals).at(lead.path)
+  calls = @threads[lead.thread].visit.calls
+  var visible = copy calls[calls.size - 1 - frame].locals
+  if lead.evaluated > 0 {
+    for name, global in @globals { visible[name] = global }
+  }
+
+  Datum.record(visible).at(lead.path)
+}
+
+fn Lockstep.expect_view(edit self, view: ValueView, name: Str, lead: Lead) {
+  expected = @value_of(lead) else panic("only a value that exists is shown")
+  expect (view.name, view.type_name, view.value) == (name, expected.type_name(), expected.preview())
+  expect view.count == expected.parts()?.size
+  expect (view.handle is none) == (view.count is none)
+  if view.handle is some(handle) { @note_handle(handle, lead) }
+}
+
+fn Lockstep.list_stack(edit self, id: Int) {
+  reply = @client.call("stack", "\"thread\":{id}")
+  if @threads[id].run is not none {
+    expect reply == "thread_running"
+    return
+  }
+
+  stack = json.decode<StackView>(reply)
+  expect stack.frames.map(frame => (frame.function, frame.line))
+    == @threads[id].visit.calls.reversed().map(call => (call.function, call.line))
+  @note_handle(stack.globals, Lead { thread: id, frame: none })
+  for number, frame in stack.frames {
+    expect frame.frame == number
+    @note_handle(frame.locals, Lead { thread: id, frame: number })
+  }
+}
+
+fn Lockstep.expand(edit self, handle: Int) {
+  start = if @rng.below(4) == 0 { @rng.below(4) } else { 0 }
+  count = if @rng.below(4) == 0 { 1 + @rng.below(2) } else { 100 }
+  reply = @client.call("variables", "\"handle\":{handle},\"start\":{start},\"count\":{count}")
+  lead = copy @handles[handle]
+  parts = @value_of(lead)?.parts() else {
+    expect reply == "value_gone"
+    return
+  }
+
+  page = json.decode<Page>(reply)
+  names = parts.keys()[min(start, parts.size)..].first_items(count)
+  expect page.total == parts.size and page.variables.size == names.size
+  for index, view in page.variables {
+    @expect_view(view, names[index], Lead { ..lead, path: lead.path + [names[index]] })
+  }
+}
+
+// Evaluates a variable, or some part of one, in any of a stopped thread's frames.
+fn Lockstep.evaluate(edit self, id: Int) {
+  if @threads[id].run is not none { return }
+  frame = @rng.below(@threads[id].visit.calls.size)
+  var lead = Lead { thread: id, frame, evaluated: 1 }, expression = ""
+  while @value_of(lead)?.parts() is some(parts) and not parts.is_empty() {
+    name = parts.keys()[@rng.below(parts.size)]
+    expression += if lead.path.is_empty() {
+      name
+    } else if name[0].is_digit() {
+      "[{name}]"
+    } else {
+      ".{name}"
+    }
+
+    lead.path.push(name)
+    if @rng.below(3) == 0 { break }
+  }
+
+  lead.evaluated = lead.path.size
+  reply =
+    @client.call("evaluate", "\"thread\":{id},\"frame\":{frame},\"expression\":\"{expression}\"")
+  @expect_view(json.decode<ValueView>(reply), expression, lead)
+}
+
+fn Lockstep.inspect(edit self, id: Int) {
+  match @rng.below(10) {
+    0 | 1 => @evaluate(id)
+    2 if @rng.choice(@stale_handles) is some(handle) => {
+      expect @client.call("variables", "\"handle\":{handle}") == "stale_handle"
+    }
+    3..=8 if @rng.choice(@handles.keys()) is some(handle) => @expand(handle)
+    else => @list_stack(id)
+  }
+}
+
+fn Lockstep.act(edit self, id: Int) {
   match @rng.below(40) {
     0 => @kill(id)
     1 | 2 => @pause(id)
@@ -177,8 +292,28 @@ fn Lockstep.act(edit self) {
   }
 }
 
-test "racing threads step, stop and print as the plain interpreter says" (seed: u32) {
+// Starts enough threads for there to be three, and picks one.
+fn Lockstep.any_thread(edit self) -> Int {
+  while @threads.size < 3 { @start() }
+  @threads.keys()[@rng.below(@threads.size)]
+}
+
+fn Lockstep.new(seed: u32) -> Lockstep {
   sample = Sample.new(seed)
-  var both = Lockstep { client: Client.new(sample.source(), []), sample, rng: random.new(seed) }
-  for _ in 0..400 { both.act() }
+  Lockstep { client: Client.new(sample.source(), []), sample, rng: random.new(seed) }
+}
+
+test "racing threads step, stop and print as the plain interpreter says" (seed: u32) {
+  var both = Lockstep.new(seed)
+  for _ in 0..400 { both.act(both.any_thread()) }
+}
+
+test "stacks, handles and expressions show what the plain interpreter holds" (seed: u32) {
+  var both = Lockstep.new(seed)
+  for round in 0..300 {
+    // The oldest thread mostly stays stopped, so its handles see the others change the globals.
+    id = both.any_thread()
+    if id != both.threads.keys()[0] or round % 100 < 30 { both.act(id) }
+    both.inspect(both.any_thread())
+  }
 }

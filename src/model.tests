@@ -213,7 +213,7 @@ fn Sample.block(edit self, take outer: Scope, depth: Int, is_in_loop: Bool) -> L
   for _ in 0..@rng.below(if depth == 0 { 8 } else { 5 }) {
     new_name = "v{@lines.size}"
     (place, shape) = @any_place(scope)
-    match @rng.below(13) {
+    match @rng.below(14) {
       0..=2 => {
         new_shape = if @rng.below(2) == 0 { shape } else { @shape() }
         term = @term(scope, new_shape)
@@ -222,6 +222,7 @@ fn Sample.block(edit self, take outer: Scope, depth: Int, is_in_loop: Bool) -> L
       }
       3 | 4 if shape is :list(item) => statements.push(@append(place, @term(scope, item)))
       3..=6 => statements.push(@assignment(place, @term(scope, shape)))
+      13 => statements.push(@replace_rows(scope))
       7 | 8 if depth < 2 => statements.push(@branch(scope, depth, is_in_loop))
       9 if depth < 2 => statements += @counted_loop(new_name, scope, depth)
       7 | 10 if is_in_loop => statements.push(@simple("break", :exit_loop))
@@ -242,6 +243,13 @@ fn Sample.block(edit self, take outer: Scope, depth: Int, is_in_loop: Bool) -> L
 
 fn Sample.assignment(edit self, place: Place, term: Term) -> Statement {
   @simple("{place.text()} = {term.text()}", :assign(place, term))
+}
+
+// Rows come and go, so that a thread often removes one that another has a handle to.
+fn Sample.replace_rows(edit self, scope: Scope) -> Statement {
+  count = 1 + @rng.below(3)
+  rows = List.filled_by(count, _ => @term(scope, :list(:int), 2))
+  @assignment(Place { name: "box", path: [:field("a")] }, :list(rows))
 }
 
 // Only a short list grows, so that no value comes near the limit on its size.
