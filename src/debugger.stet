@@ -242,6 +242,9 @@ pub fn Debugger.take_turn(edit self) {
   is_running = current.state is :running(_)
   for text in take printed { @notices.push(:output(id, text)) }
   if not is_running { _ = @report(id, open_call) }
+
+  // A turn touches no other thread. Saying so keeps the search for the claims above short.
+  prove @differs_only_in(old self, id)
 }
 
 fn Debugger.next_to_run(self) -> ThreadId? {
