@@ -43,4 +43,6 @@
   and nor does a return into that statement.
 - Thread ids and handles are never used twice in a session, even after a `load`. Asking for the same
   thing again during one stop gives the same handle.
-- A refused `run` leaves the thread's handles working.
+- A refused `run` leaves the thread's handles working. So does running or killing another thread.
+- The handle of an evaluated expression shows that expression's current value. While another thread's
+  change makes it fail, or give something with no parts, the handle is refused with `value_gone`.

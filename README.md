@@ -145,22 +145,60 @@ name. A thread that passes a limit stops with an error.
 
 ## What's proved, and what's tested
 
-Proved, for every call that returns:
+Each proof is about code that returns. A panic, or a limit on a session's memory or time, ends that
+connection with its calls unanswered, and no proof rules those out.
 
+**Steps and breakpoints.** Proved:
+
+- A `run` of a stopped thread that hasn't failed is accepted, and begins the step that it asked for.
 - A step over never stops deeper in the stack than it began, except for a breakpoint, an error or a
   pause. It never runs on once the call that it began in has returned.
+- A thread that arrives at a statement stops for a breakpoint just when that line has one, and its
+  condition is absent, true or broken. Setting or clearing one leaves the other lines alone. Which
+  line a thread is on, and what a condition evaluates to, are only tested.
+
+**Handles.** Proved:
+
 - Only a stopped thread has handles, so a `run` that's accepted leaves its thread with none. A handle
   that's gone never comes back, and `variables` refuses it.
-- Carrying out `threads`, `stack`, `variables` or `evaluate` leaves the globals, the threads, the
-  breakpoints and whose turn is next exactly as they were.
-- A `load` that's refused leaves the script and its threads as they were.
+- A handle is kept, with the same meaning, for as long as its thread stays stopped. Other threads'
+  turns don't change that thread's calls or locals. What `variables` shows for it is only tested.
 
-Only tested:
+**Inspecting.** Proved:
+
+- `threads`, `stack`, `variables` and `evaluate` leave the globals, the threads, the breakpoints and
+  whose turn is next exactly as they were. So does any call that's refused.
+- What a later call or turn does to those doesn't depend on what was inspected before.
+- No thread takes a turn while the server answers a batch of lines that it has read.
+
+So a script computes the same for the same other calls, with the same number of turns between them.
+That's where the proof stops: inspecting takes time, and so can change how many turns go by before a
+later call, as "The language" describes. It's only tested that the lines read together make one batch.
+
+**Replies.** Proved:
+
+- Each line with an id goes to the session once, and earns exactly one reply with that id. Only a
+  `run` that's accepted waits for its reply, which it gets as its thread stops running.
+- Each reply is sent once, and before the server next waits for input, unless the connection ends
+  first. What a reply says, and reading and writing it as JSON, are only tested.
+
+**Taking turns.** Proved:
+
+- Every turn ends, whatever the script does. That rests on each function and loop beginning with a
+  statement, which is checked at run time, on every `load`. How long a turn takes isn't proved.
+- In each turn, a running thread either moves, or gets nearer the front of a line of at most 32. So
+  with no new thread started, it moves at least once in any 32 turns.
+- While a thread is running, the server alternates between looking for calls, for which it asks to
+  wait at most 1 ms, and taking from 1 to 10,000 turns.
+
+**Only tested:**
 
 - What scripts compute, the lines and variables that are shown, and just where steps and conditional
-  breakpoints stop. Random scripts that work on ints are compared with a separate plain interpreter,
-  and the other values have example tests.
-- That each call is answered once, and that racing threads give the same output whether or not they're
-  inspected or have conditions that stay false.
-- The JSON, the limits, and that calls are answered while threads run. test/run.py drives the built
-  server with many threads and sessions, and with the largest script, stack and value.
+  breakpoints stop. Random scripts are compared with a separate plain interpreter, alone and as three
+  racing threads that are stepped, paused, killed and inspected through handles. They use every type
+  of value, but of the operators only `+`, `-`, `%`, `<`, `==`, `and` and `or`. The others, calls with
+  several arguments, and the wording of errors have example tests.
+- That racing threads give the same output whether or not they have conditions that stay false.
+- The JSON, the limits, the timeouts, and that sessions don't hold each other up. test/run.py drives
+  the built server with many threads and sessions, with a race under heavy inspection, and with the
+  largest script, stack and value.
