@@ -89,8 +89,6 @@ fn Frame.run(edit self, edit globals: Globals, edit printed: List<Text>) -> Hand
 
   function = copy @function
   loop {
-    invariant identical(@function, function)
-    invariant not (old self).is_at_statement() or @is_at_statement()
     decreases if @is_at_statement() { 0 } else { 1 + max(function.code.size - @next, 0) }
 
     instruction = function.code[@next]
