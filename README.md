@@ -154,8 +154,8 @@ connection with its calls unanswered, and no proof rules those out.
 - A step over never stops deeper in the stack than it began, except for a breakpoint, an error or a
   pause. It never runs on once the call that it began in has returned.
 - A thread that arrives at a statement stops for a breakpoint just when that line has one, and its
-  condition is absent, true or broken. Setting or clearing one leaves the other lines alone. Which
-  line a thread is on, and what a condition evaluates to, are only tested.
+  condition is absent, true or broken. Which line a thread is on, which lines your calls leave with
+  breakpoints, and what a condition evaluates to, are only tested.
 
 **Handles.** Proved:
 

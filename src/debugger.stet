@@ -91,7 +91,7 @@ pub fn Debugger.load(edit self, source: Str) fails Refusal {
 
   ids = @threads.keys()
   for done, id in ids {
-    invariant every left, _ in @threads { ids[done..].has(left) }
+    invariant every left, _ in @threads { ids.has(left) and not ids[..done].has(left) }
 
     _ = @kill_existing(id)
   }
@@ -190,6 +190,8 @@ pub fn Debugger.kill(edit self, id: ThreadId) -> Status fails Refusal {
 }
 
 fn Debugger.kill_existing(edit self, id: ThreadId) -> Status {
+  claim @differs_only_in(old self, id) and not @threads.has(id)
+
   open_call = @threads[id].open_call()
   @threads[id].kill()
   @report(id, open_call)

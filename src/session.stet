@@ -194,14 +194,14 @@ pub fn ignores_past_inspection(
   take quiet: Session,
   take prying: Session,
   id: CallId,
-  call: Call,
+  line: [u8],
 ) -> ProofOnly<Bool> {
   proved require identical(quiet.debugger, prying.debugger)
   claim result
 
   var a = quiet, b = prying
-  _ = a.perform(id, call) catch _ {}
-  _ = b.perform(id, call) catch _ {}
+  a.receive(id, line)
+  b.receive(id, line)
   spec agree_after_call = identical(a.debugger, b.debugger)
   a.take_turn()
   b.take_turn()
