@@ -69,3 +69,7 @@ test "a mistake at the top level is reported" {
   )
   expect compile(source) fails CompileError { message: expected, .. }
 }
+
+test "a long comment at the top of a script isn't part of its first statement" {
+  expect compile("# license\n".repeat(1000) + "fn f() \{\n}").functions["f"].line == 1001
+}
