@@ -73,3 +73,15 @@ test "a mistake at the top level is reported" {
 test "a long comment at the top of a script isn't part of its first statement" {
   expect compile("# license\n".repeat(1000) + "fn f() \{\n}").functions["f"].line == 1001
 }
+
+test "a statement may have just 1,000 tokens, however its lines are laid out" {
+  above = each("", "\n", "# note\n\n")
+  gap = each("", "\n", " # note\n\n")
+  statement = "let a = [{gap}{"1,{gap}".repeat(497)}LAST{gap}]"
+  source = above + each("{statement}", "fn f() \{\n{above}{statement}\n}")
+  _ = compile(source.replace("LAST", "1"))
+  expect compile(source.replace("LAST", "-1")) fails CompileError {
+    message: "a statement has over 1000 tokens",
+    ..,
+  }
+}
