@@ -23,7 +23,8 @@ pub type Token = name(Text) | symbol(Text) | number(Int) | text(Text) | line_end
 
 data Located { token: Token, line: Int }
 
-pub type Tokens { all: List<Located>, at: Size = 0, statement_start: Size = 0 } where at < all.size
+// `statement_size` counts the current statement's tokens so far, without any line ends inside it.
+pub type Tokens { all: List<Located>, at: Size = 0, statement_size: Size = 0 } where at < all.size
 
 pub fn Tokens.new(source: Str) -> Tokens {
   var input = scan.new(source), all = List<Located>(), line = 1
@@ -93,10 +94,11 @@ pub fn Tokens.error(self, message: Str) -> CompileError { CompileError { line: @
 
 // Moves past the next token, which mustn't be the end.
 pub fn Tokens.advance(edit self) {
-  if @at - @statement_start >= max_statement_tokens {
+  if @statement_size >= max_statement_tokens {
     fail @error("a statement has over {max_statement_tokens} tokens")
   }
 
+  @statement_size += 1
   @at += 1
 }
 
@@ -126,5 +128,5 @@ pub fn Tokens.skip_line_ends(edit self) {
 pub fn Tokens.expect_line_end(edit self) {
   if @peek() is not (:line_end | :end) { fail @error("expected the end of the line") }
   @skip_line_ends()
-  @statement_start = @at
+  @statement_size = 0
 }
