@@ -215,3 +215,13 @@ test "a shutdown doesn't wait for an idle client or a running thread" {
     expect checkpoint().at - since.at < 1000
   })
 }
+
+test "an expression that's cut in the middle of an emoji is refused, and the session lives on" {
+  with_server(() => {
+    start_waiting("a")
+    replies = send("a", [`{"id":3,"call":"evaluate","expression":"\"\ud83d"}`])
+    expect replies.size == 1
+    expect replies[0].starts_with(`{"id":3,"error":{"code":"bad_request",`)
+    expect send("a", [`{"id":4,"call":"kill","thread":1}`])[0].starts_with(`{"id":10,"result":`)
+  })
+}
