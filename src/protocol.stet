@@ -55,8 +55,13 @@ pub data Start { function: Text, args: List<Text> = [] }
 
 data Request is Json { id: CallId, body: format.Flat<Call> }
 
-// Returns none if the line isn't a JSON object with an id, so that no reply could name it.
-pub fn read_id(line: [u8]) -> CallId? { (try json.parse_object(line)).at("id").as_int() }
+// Returns none if the line isn't a JSON object with an id, so that no reply could name it. That
+// ends the session, so this takes any JSON, and leaves it to `read_call` to be strict.
+pub fn read_id(line: [u8]) -> CallId? {
+  lenient = json.Options { allow_duplicates: true, keep_deeper_raw: true, from_request: true }
+  request = json.parse_with(line, lenient) catch _ { return none }
+  request.at("id").as_int()
+}
 
 pub fn read_call(line: [u8]) -> Call fails Refusal {
   request = json.decode_strict<Request>(line) catch e {
