@@ -93,3 +93,15 @@ test "a failure, or a limit that's passed, is reported at its line" {
   )
   expect trace_of("let g = {large}\nfn main() \{\n{statement}\n}").ending == expected
 }
+
+test "a statement that fails halfway leaves its thread within the limit on size" {
+  var script =
+    compile("let g = \"{"x".repeat(9000)}\"\nfn main() \{\nprint [{"g + g, ".repeat(240)}1 / 0]\n}")
+  var stack = CallStack.new(script.functions["main"], []), printed = List<Text>()
+  _ = stack.advance(script.functions, edit script.globals, edit printed)
+  expect stack.advance(script.functions, edit script.globals, edit printed) fails ScriptError {
+    message: "division by zero",
+  }
+
+  expect stack.top().total_size() <= 200_000
+}
