@@ -28,9 +28,29 @@ pub type Arrival = statement | back_in_caller
 
 pub type Progress = arrived(Arrival) | finished(Value)
 
+spec fn size_of(values: [Value]) -> Int {
+  claim result >= 0
+
+  values.sum(each => each.size())
+}
+
+spec fn Frame.running_total(self) -> Int {
+  @callers_size + size_of(@locals) + size_of(@operands.values)
+}
+
+// Added up from the outermost call to the innermost, the thread's values stay within its limit.
+spec fn CallStack.is_within_limit(self) -> Bool {
+  @frames[0].callers_size == 0
+    and (every at in 1..@frames.size {
+      @frames[at].callers_size == @frames[at - 1].running_total()
+    })
+    and every frame in @frames { frame.running_total() <= 200_000 }
+}
+
 // The new stack is at its function's header, before the first statement.
 pub fn CallStack.new(take function: Frozen<Function>, take arguments: List<Value>) -> CallStack {
   require arguments.size == function.parameter_count
+  claim if succeeds { result.is_within_limit() }
 
   frame = Frame { line: function.line, function, locals: arguments }
   frame.check_size()
@@ -50,6 +70,11 @@ pub fn CallStack.advance(
   edit printed: List<Text>,
 ) -> Progress fails ScriptError {
   claim terminates
+
+  // Even after an error, the thread keeps no more than its limit. One that finishes is dropped.
+  claim if (old self).is_within_limit() {
+    @is_within_limit() or (succeeds and result is :finished(_))
+  }
 
   loop {
     decreases if @top().is_at_statement() { 0 } else { 1 }

@@ -22,7 +22,7 @@ pub type ListValue { pub readonly items: List<Value>, extent: Extent }
 pub type RecordValue { pub readonly fields: Map<Text, Value>, extent: Extent }
 
 // Kept with each list and record, so that measuring one doesn't visit its parts.
-data Extent { size: Int, nesting: Int }
+data Extent { size: Size, nesting: Int }
 
 // Names one part of a list or a record.
 pub type Key = index(Int) | field(Text)
@@ -51,7 +51,7 @@ pub fn record_of(take fields: Map<Text, Value>) -> Value {
   :record(Frozen.of(RecordValue { fields, extent }))
 }
 
-fn Extent.include(edit self, part: Value, name_size: Int) {
+fn Extent.include(edit self, part: Value, name_size: Size) {
   extent = part.extent()
   @size += name_size + extent.size
   @nesting = max(@nesting, extent.nesting + 1)
@@ -77,7 +77,7 @@ fn Value.extent(self) -> Extent {
 }
 
 // Counts 1 for the value and each value inside it, and 1 for each byte of a text or a field's name.
-pub fn Value.size(self) -> Int { @extent().size }
+pub fn Value.size(self) -> Size { @extent().size }
 
 pub fn Value.type_name(self) -> Str {
   match self {
