@@ -53,7 +53,7 @@ pub fn CallStack.new(take function: Frozen<Function>, take arguments: List<Value
   claim if succeeds { result.is_within_limit() }
 
   frame = Frame { line: function.line, function, locals: arguments }
-  frame.check_size()
+  check_size(frame.total_size())
   CallStack { frames: [frame] }
 }
 
@@ -77,17 +77,25 @@ pub fn CallStack.advance(
   }
 
   loop {
+    invariant if (old self).is_within_limit() { @is_within_limit() }
     decreases if @top().is_at_statement() { 0 } else { 1 }
 
-    match @top().run(edit globals, edit printed) {
-      :statement => return :arrived(:statement)
-      :call(name, arguments) => @enter(functions[name], arguments)
-      :leave(returned) => {
-        if @frames.size == 1 { return :finished(returned) }
-        @frames.truncate(@frames.size - 1)
-        @top().operands.push(returned)
-        return :arrived(:back_in_caller)
+    {
+      match @top().run(edit globals, edit printed) {
+        :statement => return :arrived(:statement)
+        :call(name, arguments) => @enter(functions[name], arguments)
+        :leave(returned) => {
+          if @frames.size == 1 { return :finished(returned) }
+          check_size(@top().callers_size + returned.size())
+          @frames.truncate(@frames.size - 1)
+          @top().operands.push(returned)
+          return :arrived(:back_in_caller)
+        }
       }
+    } catch e {
+      // Nothing will use what the statement had computed so far, which may be far over the limit.
+      @top().operands = Operands.new()
+      fail e
     }
   }
 }
@@ -99,7 +107,7 @@ fn CallStack.enter(edit self, take function: Frozen<Function>, take arguments: L
 
   callers_size = @top().total_size()
   frame = Frame { line: function.line, function, locals: arguments, callers_size }
-  frame.check_size()
+  check_size(frame.total_size())
   @frames.push(frame)
 }
 
@@ -111,9 +119,15 @@ type Handover = statement | call(Text, List<Value>) | leave(Value)
 fn Frame.run(edit self, edit globals: Globals, edit printed: List<Text>) -> Handover {
   claim terminates
   claim if (old self).is_at_statement() and succeeds { result is :statement }
+  claim if succeeds and result is :statement { @operands.values.is_empty() }
+  claim if (old self).running_total() <= 200_000 { @callers_size + size_of(@locals) <= 200_000 }
 
   function = copy @function
   loop {
+    invariant if (old self).running_total() <= 200_000 {
+      @callers_size + size_of(@locals) <= 200_000
+    }
+
     decreases if @is_at_statement() { 0 } else { 1 + max(function.code.size - @next, 0) }
 
     instruction = function.code[@next]
@@ -122,13 +136,15 @@ fn Frame.run(edit self, edit globals: Globals, edit printed: List<Text>) -> Hand
       :compute(operation) => @next += @operands.apply(operation, @locals, globals.values)
       :call(name, argument_count) => return :call(name, @operands.pop_many(argument_count))
       :statement(line, local_count) => {
+        if not @operands.values.is_empty() { panic("each statement uses up its operands") }
         @line = line
         @locals.truncate(local_count)
         return :statement
       }
       :declare => {
-        @locals.push(@operands.pop())
-        @check_size()
+        initial = @operands.pop()
+        check_size(@total_size() + initial.size())
+        @locals.push(initial)
       }
       :store(variable, path_size) => @store(variable, path_size, edit globals)
       :discard => _ = @operands.pop()
@@ -147,8 +163,9 @@ fn Frame.store(edit self, variable: Variable, path_size: Size, edit globals: Glo
   match variable {
     :global(slot) => globals.set(slot, with_part(globals.values[slot], path, part))
     :local(slot) => {
-      @locals[slot] = with_part(@locals[slot], path, part)
-      @check_size()
+      changed = with_part(@locals[slot], path, part)
+      check_size(@total_size() - @locals[slot].size() + changed.size())
+      @locals[slot] = changed
     }
   }
 }
@@ -160,8 +177,8 @@ fn Frame.total_size(self) -> Int {
     + @operands.values.sum(operand => operand.size())
 }
 
-fn Frame.check_size(self) {
-  if @total_size() > max_total_size {
+fn check_size(total_size: Int) {
+  if total_size > max_total_size {
     fail ScriptError { message: "the size of this thread's values is over {max_total_size}" }
   }
 }

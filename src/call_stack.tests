@@ -105,3 +105,12 @@ test "a statement that fails halfway leaves its thread within the limit on size"
 
   expect stack.top().total_size() <= 200_000
 }
+
+test "a thread may hold just its limit, whichever way the last value comes" {
+  last = each("let a = g", "spare = [g]", "keep(g)", "give()")
+  filling = List.filled_by(9, i => "let v{i} = g\n").join("")
+  source = "let g = \"{"x".repeat(19_998)}\"\nfn keep(a) \{\n}\nfn give() \{\nreturn g\n}\n"
+    + "fn main() \{\nlet spare = nil\nlet padding = \"PADDING\"\n{filling}{last}\n}"
+  expect trace_of(source.replace("PADDING", "12345678")).ending == "nil"
+  expect trace_of(source.replace("PADDING", "123456789")).ending.ends_with("is over 200000")
+}
