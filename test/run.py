@@ -185,6 +185,17 @@ fn grind() {
     client.close()
 
 
+def lets(count):
+    return "".join(f"let v{index}=1\n" for index in range(count))
+
+
+def locals_that_have_left_scope():
+    client = Client("fn down() {\nif true {\n" + lets(65) + "let row = [" + "1, " * 257 + "]\n}\ndown()\n}")
+    for _ in range(32):
+        assert client.call("run", thread=client.start("down"))["reason"] == "error"
+    client.close()
+
+
 def client_that_stops_reading():
     deaf = Client(COUNTER)
     chatterer = deaf.start("chatter")
@@ -205,6 +216,7 @@ def main():
         largest_script()
         deepest_stack()
         largest_value_and_slowest_statement()
+        locals_that_have_left_scope()
         client_that_stops_reading()
 
         busy = Client(COUNTER)
