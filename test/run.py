@@ -196,6 +196,33 @@ def locals_that_have_left_scope():
     client.close()
 
 
+def every_limit_at_once(body):
+    """Whatever the frames hold, there's room for all the threads, breakpoints and handles."""
+    client = Client("fn idle() {\n" + "print 1\n" * 1000 + "}\nfn down(n) {\n" + body + "\n}")
+    threads = [client.start("down", 1) for _ in range(32)]
+    for run in [client.send("run", thread=thread) for thread in threads]:
+        assert client.reply(run)["reason"] == "error"
+    for line in range(2, 1002):
+        client.call("set_breakpoint", line=line, condition="-" * 999 + "1")
+    for first in range(0, 50_000, 25):
+        for look in [client.send("evaluate", thread=threads[0], expression=f"[{number}]".ljust(1000))
+                     for number in range(first, first + 25)]:
+            handle = client.reply(look)["handle"]
+    assert len(client.call("threads")["threads"]) == 32
+    assert client.call("variables", handle=handle)["variables"][0]["value"] == "49999"
+    client.close()
+
+
+def fullest_sessions():
+    # A list has the most spare room just after it doubles, as it does for its 257th item.
+    every_limit_at_once(lets(257) + "down(n + 1)")
+    every_limit_at_once("print [" + "1, " * 257 + "down(n + 1)]")
+
+    # These threads are nearly full, and fail with a message of 360 KB.
+    long_failure = "let w = [-9223372036854775807]\n" + "w = w + w\n" * 14 + "fail w"
+    every_limit_at_once("if n == 999 {\n" + long_failure + "\n}\nprint [" + "1, " * 182 + "down(n + 1)]")
+
+
 def client_that_stops_reading():
     deaf = Client(COUNTER)
     chatterer = deaf.start("chatter")
@@ -217,6 +244,7 @@ def main():
         deepest_stack()
         largest_value_and_slowest_statement()
         locals_that_have_left_scope()
+        fullest_sessions()
         client_that_stops_reading()
 
         busy = Client(COUNTER)
