@@ -105,6 +105,7 @@ fn CallStack.enter(edit self, take function: Frozen<Function>, take arguments: L
     fail ScriptError { message: "calls are nested more than {max_call_depth} deep" }
   }
 
+  @top().free_spare_room()
   callers_size = @top().total_size()
   frame = Frame { line: function.line, function, locals: arguments, callers_size }
   check_size(frame.total_size())
@@ -168,6 +169,12 @@ fn Frame.store(edit self, variable: Variable, path_size: Size, edit globals: Glo
       @locals[slot] = changed
     }
   }
+}
+
+// The limit on size counts only what a frame holds now, so a caller mustn't keep room for more.
+fn Frame.free_spare_room(edit self) {
+  @locals.shrink_to_fit()
+  @operands.shrink_to_fit()
 }
 
 // The size of the values that this frame and those below it hold.

@@ -19,6 +19,8 @@ pub fn Operands.pop_many(edit self, count: Size) -> List<Value> {
   @values.split_off(@values.size - count)
 }
 
+pub fn Operands.shrink_to_fit(edit self) { @values.shrink_to_fit() }
+
 // Returns how many of the instructions after this one to skip.
 pub fn Operands.apply(edit self, operation: Operation, locals: [Value], globals: [Value]) -> Size {
   result: Value = match operation {

@@ -21,7 +21,9 @@ pub const options: listener.Options = listener.Options {
   read_timeout: 60s,
   files_per_connection: 0,
   memory_per_connection: 4 << 20,
-  limits: tasks.Limits { cpu: :per_slice(10s), memory: 256 << 20 },
+
+  // This doesn't count the insides of values, which are Frozen. The rest can come to about 300 MB.
+  limits: tasks.Limits { cpu: :per_slice(10s), memory: 512 << 20 },
 }
 
 spec fn has_passed_on_every_line() -> Bool {
