@@ -7,6 +7,7 @@ import json
 import os
 import socket
 import subprocess
+import time
 from concurrent.futures import ThreadPoolExecutor
 
 PORT = int(os.environ["PORT"])
@@ -85,6 +86,19 @@ def many_sessions():
     with ThreadPoolExecutor(8) as pool:
         for session in [pool.submit(every_thread_at_once) for _ in range(8)]:
             session.result()
+
+
+def newcomers_beside_busy_sessions():
+    clients = []
+    for _ in range(60):
+        began = time.monotonic()
+        client = Client(COUNTER)
+        waited = time.monotonic() - began
+        assert waited < 2, f"session {len(clients) + 1} waited {waited:.1f} s for its first reply"
+        client.send("run", thread=client.start("spin"))
+        clients.append(client)
+    for client in clients:
+        client.close()
 
 
 RACE = """let total = 0
@@ -238,6 +252,7 @@ def main():
     server = subprocess.Popen(command, stdout=subprocess.PIPE)
     try:
         assert server.stdout.readline().startswith(b"listening")
+        newcomers_beside_busy_sessions()
         many_sessions()
         inspected_race()
         largest_script()
