@@ -172,7 +172,7 @@ pub fn Debugger.resume(edit self, id: ThreadId, call: CallId, step: Step? = none
 pub fn Debugger.pause(edit self, id: ThreadId) -> Status fails Refusal {
   claim if fails { identical(self, old self) }
   claim @differs_only_in(old self, id)
-  claim if (old self).is_stopped(id) { @is_stopped(id) }
+  claim if (old self).is_stopped(id) or (old self).is_running(id) { succeeds and @is_stopped(id) }
 
   @require_thread(id)
   open_call = @threads[id].open_call()

@@ -126,6 +126,11 @@ fn Session.perform(edit self, id: CallId, call: Call) -> RawJson? fails Refusal 
       }
   }
 
+  // A running thread can always be paused.
+  claim if call is :pause(pause) and (old @debugger).is_running(pause.thread) {
+    succeeds and @debugger.is_stopped(pause.thread)
+  }
+
   // A call stays open just if it's a run that was accepted.
   claim if succeeds { (result is none) == (call is :run(_)) }
   claim every other: CallId {
