@@ -14,6 +14,13 @@
   or a call that runs several at once. Is either wanted?
 - The spec doesn't say who may connect. There is no sign-in: each connection has its own script and
   threads, and a script can reach nothing outside them.
+- The spec doesn't say how promptly calls are answered. A turn can't be interrupted, and the slowest
+  that the limits allow takes about 0.7 s, which every session waits for. A limit on a statement's
+  work would cut that, but refuse some scripts. Is one wanted?
+- Nothing limits all the sessions' memory together unless `STET_MEMORY` is set, and then the session
+  that passes it is reset with no message. Should there be a default, or a limit on sessions?
+- A session's threads share its 50,000 handles. If one thread has them all, `stack` is refused for the
+  others until it resumes or is killed. Should each thread have a share of its own?
 
 ## Rules that must always hold
 
@@ -36,6 +43,13 @@
   without progress. So is one that's silent for that long in the middle of a line. Between lines it
   may be silent forever.
 - A request with an unknown field is refused, so that a misspelled `condition` isn't ignored.
+- So is one that repeats a name, or has half of a surrogate pair, and the session goes on. If the `id`
+  is repeated, the refusal has the last one.
+- Comments and line ends don't count toward a statement's 1,000 tokens. Inside brackets, a line may
+  end before or after an item, but not in the middle of one.
+- The smallest int has to be written as `-9223372036854775807 - 1`.
+- A `let`, an assignment or a `return` that would pass a limit on size stops the thread with an
+  error, and doesn't take effect.
 - When `pause`, `kill` or `load` ends a run call, the run call's reply comes first. So does a
   thread's output before the reply that says where it stopped.
 - If a step ends on a breakpoint whose condition is true, the reason is `breakpoint`.

@@ -8,8 +8,10 @@ stays open until its thread stops, and your other calls are answered meanwhile.
     tmp/main --listen 127.0.0.1:4711
 
 Each connection is a session of its own, which ends when you close either side of it. There's no
-sign-in, so listen only where you trust the callers. A script that fills every limit below can take
-about 600 MB. Set `STET_MEMORY=1G`, say, to end a session before the process passes that.
+sign-in, so listen only where you trust the callers. A session that fills every limit below can take
+about 1.2 GB. Set `STET_MEMORY=2G`, say, to end a session before the process passes that. Sessions
+share one core, and every call waits for the statements that are under way. One that copies the
+largest lists hundreds of times can take most of a second.
 
 ## A session
 
@@ -151,6 +153,7 @@ connection with its calls unanswered, and no proof rules those out.
 **Steps and breakpoints.** Proved:
 
 - A `run` of a stopped thread that hasn't failed is accepted, and begins the step that it asked for.
+- A `pause` of a running thread is accepted, and stops it.
 - A step over never stops deeper in the stack than it began, except for a breakpoint, an error or a
   pause. It never runs on once the call that it began in has returned.
 - A thread that arrives at a statement stops for a breakpoint just when that line has one, and its
@@ -180,7 +183,7 @@ later call, as "The language" describes. It's only tested that the lines read to
 - Each line with an id goes to the session once, and earns exactly one reply with that id. Only a
   `run` that's accepted waits for its reply, which it gets as its thread stops running.
 - Each reply is sent once, and before the server next waits for input, unless the connection ends
-  first. What a reply says, and reading and writing it as JSON, are only tested.
+  first. Finding a line's id, what a reply says, and reading and writing JSON, are only tested.
 
 **Taking turns.** Proved:
 
@@ -191,6 +194,10 @@ later call, as "The language" describes. It's only tested that the lines read to
 - While a thread is running, the server alternates between looking for calls, for which it asks to
   wait at most 1 ms, and taking from 1 to 10,000 turns.
 
+**A thread's size.** Proved: a thread begins within the limit on the size of its values, and no turn
+leaves it over that, even after an error. A statement may hold more while it runs. How a value's size
+is measured, and how much memory that takes, are only tested.
+
 **Only tested:**
 
 - What scripts compute, the lines and variables that are shown, and just where steps and conditional
@@ -199,6 +206,7 @@ later call, as "The language" describes. It's only tested that the lines read to
   of value, but of the operators only `+`, `-`, `%`, `<`, `==`, `and` and `or`. The others, calls with
   several arguments, and the wording of errors have example tests.
 - That racing threads give the same output whether or not they have conditions that stay false.
-- The JSON, the limits, the timeouts, and that sessions don't hold each other up. test/run.py drives
-  the built server with many threads and sessions, with a race under heavy inspection, and with the
-  largest script, stack and value.
+- The JSON, the other limits, the timeouts, and that a session is served while others loop forever or
+  stop reading. test/run.py drives the built server with many threads and sessions, with a race under
+  heavy inspection, with the largest script, stack and value, and with a session whose threads,
+  breakpoints and handles are all at their limits.
