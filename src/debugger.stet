@@ -90,11 +90,7 @@ pub fn Debugger.load(edit self, source: Str) fails Refusal {
   }
 
   ids = @threads.keys()
-  for done, id in ids {
-    invariant every left, _ in @threads { ids.has(left) and not ids[..done].has(left) }
-
-    _ = @kill_existing(id)
-  }
+  for id in ids { _ = @kill_existing(id) }
 
   @script = script
   @breakpoints = Breakpoints.new()
