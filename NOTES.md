@@ -2,29 +2,12 @@
 
 ## Open questions about the spec
 
-- The spec names no wire format. This server speaks one JSON object per line, with calls modeled on
-  the Debug Adapter Protocol's, but it isn't that protocol.
-- The spec doesn't say whether threads share data. Here they share the script's globals, and a stop
-  holds up only the thread that stopped. So the moment at which a thread is run or paused can change
-  the outcome of a script that has a race.
-- The spec says that inspecting never changes what a script computes, and also that threads keep
-  running while calls are answered. So an inspecting call takes time, and can make a later `run`,
-  `pause` or other call land at a later moment, just as waiting would. That can change a race, and
-  rule 3 doesn't cover it. Ruling it out would take threads that move only when the client says so,
-  or a call that runs several at once. Is either wanted?
-- The spec doesn't say who may connect. There is no sign-in: each connection has its own script and
-  threads, and a script can reach nothing outside them.
-- The spec doesn't say how promptly calls are answered. A turn can't be interrupted, and the slowest
-  that the limits allow takes about 0.7 s, which every session waits for. A limit on a statement's
-  work would cut that, but refuse some scripts. Is one wanted?
-- Nothing limits all the sessions' memory together unless `STET_MEMORY` is set, and then the session
-  that passes it is reset with no message. Should there be a default, or a limit on sessions?
-- A session's threads share its 50,000 handles. If one thread has them all, `stack` is refused for the
-  others until it resumes or is killed. Should each thread have a share of its own?
+None.
 
 ## Rules that must always hold
 
 1. Stepping over a call never stops inside it, unless a breakpoint, an error or a pause intervenes.
+   In a `run_all`, that may be another member's.
 2. A variable handle is refused once its thread resumes, and never works again.
 3. Inspecting values never changes what the script computes. It changes no value, no thread and no
    thread's turn, and no thread moves between calls that the server reads together.
@@ -34,11 +17,17 @@
    condition that is false.
 6. No script, even one that never ends, keeps my other calls from being answered or my other threads
    from running.
+7. Stopping together never changes a race. If I start the same threads, and resume them only by
+   `run_all` with no list, one call at a time, until none can go on, I get the same output in the same
+   order, the same results and the same globals. That's so whatever breakpoints, steps and pauses come
+   between, and however long I wait or inspect.
+8. Once one member of a `run_all` stops, no member moves until I resume it.
+9. Every `run_all` is answered exactly once, and by then none of its members is running.
 
 ## Other rules
 
-- Rules 4 and 6 hold while the connection is open and the client reads. Closing it, or shutting the
-  server down, drops the open run calls unanswered.
+- Rules 4, 6 and 9 hold while the connection is open and the client reads. Closing it, or shutting the
+  server down, drops the open calls unanswered.
 - A client that stops reading holds up only its own session, and is disconnected after 60 seconds
   without progress. So is one that's silent for that long in the middle of a line. Between lines it
   may be silent forever.
@@ -50,13 +39,21 @@
 - The smallest int has to be written as `-9223372036854775807 - 1`.
 - A `let`, an assignment or a `return` that would pass a limit on size stops the thread with an
   error, and doesn't take effect.
-- When `pause`, `kill` or `load` ends a run call, the run call's reply comes first. So does a
-  thread's output before the reply that says where it stopped.
+- When `pause`, `pause_all`, `kill` or `load` ends a `run` or a `run_all`, that call's reply comes
+  first. So do a thread's events before the reply that says where it stopped. If several calls end at
+  once, they're answered in order of the highest id that each still had running.
+- Open calls may share an id. Each still has its own threads and its own reply.
+- A session has one order of turns, which its other running threads move on while a `run_all`'s
+  members are stopped. So beside such threads, the same member may be held before it moves each time.
 - If a step ends on a breakpoint whose condition is true, the reason is `breakpoint`.
 - A breakpoint is checked as a thread arrives at its statement. Resuming there doesn't hit it again,
-  and nor does a return into that statement.
+  and nor does a return into that statement. A thread that was held there is no different.
 - Thread ids and handles are never used twice in a session, even after a `load`. Asking for the same
   thing again during one stop gives the same handle.
-- A refused `run` leaves the thread's handles working. So does running or killing another thread.
+- A refused `run` or `run_all` leaves every handle working. Running or killing a thread leaves the
+  other threads' handles working.
+- A session's threads share its 50,000 handles. If one thread has them all, `stack` is refused for the
+  others until it resumes or is killed.
+- A session that would take the process past `STET_MEMORY` is reset with no message.
 - The handle of an evaluated expression shows that expression's current value. While another thread's
   change makes it fail, or give something with no parts, the handle is refused with `value_gone`.
