@@ -59,6 +59,7 @@ an error whose `id` is null, and closes the connection. The only other message i
 | `start` | `function`, `args`? | Makes a thread, stopped at the function's header. Each argument is an expression | A status |
 | `run` | `thread`, `step`? | Resumes a stopped thread. `step` is `into`, `over` or `out` | A status, once the thread stops or ends |
 | `pause` | `thread` | Stops a running thread. One that has stopped already keeps its reason | A status |
+| `pause_all` | | Stops every running thread at once, and answers their open calls first | What `threads` would then give |
 | `kill` | `thread` | Ends a thread | A status |
 | `threads` | | Lists the threads that haven't ended | `threads`, a list of statuses |
 | `stack` | `thread` | Lists a stopped thread's calls, with the innermost as frame 0 | `frames`, each with a `locals` handle, and a `globals` handle |

@@ -176,6 +176,11 @@ pub fn Debugger.pause(edit self, id: ThreadId) -> Status fails Refusal {
   @report(id, open_call)
 }
 
+pub fn Debugger.pause_all(edit self) {
+  ids = @threads.keys()
+  for id in ids { _ = @pause(id) }
+}
+
 pub fn Debugger.kill(edit self, id: ThreadId) -> Status fails Refusal {
   claim if fails { identical(self, old self) }
   claim @differs_only_in(old self, id)

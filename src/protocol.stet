@@ -21,6 +21,7 @@ pub type Call =
   | start(Start)
   | run(Run)
   | pause(OfThread)
+  | pause_all
   | kill(OfThread)
   | threads
   | stack(OfThread)

@@ -163,15 +163,16 @@ fn Session.perform(edit self, id: CallId, call: Call) -> RawJson? fails Refusal 
       none
     }
     :pause(pause) => json.encode_raw(@debugger.pause(pause.thread))
+    :pause_all => {
+      @debugger.pause_all()
+      list_threads(@debugger)
+    }
     :kill(kill) => {
       status = @debugger.kill(kill.thread)
       @handles.release(kill.thread)
       json.encode_raw(status)
     }
-    :threads => {
-      statuses = @debugger.threads.map((_, each) => each.status())
-      json.object().put("threads", statuses).finish_raw()
-    }
+    :threads => list_threads(@debugger)
     :stack(stack) => json.encode_raw(list_stack(@debugger, edit @handles, stack.thread))
     :variables(page) => {
       json.encode_raw(expand(@debugger, edit @handles, page.handle, page.start, page.count))
@@ -185,6 +186,10 @@ fn Session.perform(edit self, id: CallId, call: Call) -> RawJson? fails Refusal 
 
   pass_on_notices(edit @debugger, edit @outgoing)
   reply
+}
+
+fn list_threads(debugger: Debugger) -> RawJson {
+  json.object().put("threads", debugger.threads.map((_, each) => each.status())).finish_raw()
 }
 
 fn outline(script: Script) -> RawJson {

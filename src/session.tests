@@ -64,7 +64,7 @@ const endings = `
 // Returns the members of a random call, apart from its id.
 fn random_call(edit rng: random.Rng, newest_thread: Int) -> Text {
   of_thread = "\"thread\":{newest_thread - rng.below(3)}"
-  match rng.below(20) {
+  match rng.below(21) {
     0 => `"call":"load","source":` + json.quote(endings)
     1 | 2 => `"call":"start","function":"spin"`
     3 => `"call":"start","function":"finish"`
@@ -76,6 +76,7 @@ fn random_call(edit rng: random.Rng, newest_thread: Int) -> Text {
     10 | 11 => `"call":"stack",` + of_thread
     12 => `"call":"run","step":"over",` + of_thread
     13 => `"call":"dance"`
+    14 => `"call":"pause_all"`
     else => `"call":"run",` + of_thread
   }
 }
@@ -95,4 +96,24 @@ test "each call is answered once, and only a running thread's run call is left o
 
     expect open == Set.of(session.debugger.threads.filter_map((_, thread) => thread.open_call()))
   }
+}
+
+test "pause_all answers the open calls, and then lists the threads" {
+  var client = Client.new(endings, ["spin", "crash", "spin", "spin"])
+  expect client.run(2).contains("error")
+  for id in [3, 1] { expect client.call("run", "\"thread\":{id}") == "open" }
+  expect client.call("pause_all", `"thread":1`) == "bad_request"
+
+  replies = client.send("pause_all", "").lines().map(line => json.parse(line))
+  expect replies.map(reply => reply.at("id").int()) == [8, 7, 10]
+  listed = replies[2].at("result")
+  reasons = listed.at("threads").as_list()?.map(status => status.at("reason").text())
+  expect reasons == ["pause", "error", "pause", "entry"]
+  expect client.wait() == ""
+  expect client.call(each("threads", "pause_all"), "") == listed.json()
+}
+
+test "pause_all needs no threads" {
+  var client = Client.new("", [])
+  expect client.call("pause_all", "") == `{"threads":[]}`
 }
