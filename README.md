@@ -2,7 +2,8 @@
 
 A debugging server for a tiny script language, to build an editor's debugging panel against. Over one
 TCP connection you load a script, set conditional breakpoints and run several threads. A `run` call
-stays open until its thread stops, and your other calls are answered meanwhile.
+stays open until its thread stops, and your other calls are answered meanwhile. `run_all` resumes
+several threads at once, and stops them together.
 
     stet build
     tmp/main --listen 127.0.0.1:4711
@@ -47,8 +48,10 @@ That pause may find the thread on line 3 or on line 4.
 
 A request has an integer `id` of your choosing, a `call`, and that call's fields. Its one reply has
 the same `id`, and a `result` or an `error`. A line that isn't a JSON object with an integer `id` gets
-an error whose `id` is null, and closes the connection. The only other message is
-`{"event":"output","thread":1,"text":"…"}`, for each `print`. A `?` marks an optional field.
+an error whose `id` is null, and closes the connection. The only other messages are
+`{"event":"output","thread":1,"text":"…"}`, for each `print`, and
+`{"event":"finished","thread":1,"value":"2"}`, for each member of a `run_all` that finishes. A `?`
+marks an optional field.
 
 | Call | Fields | What it does | Result |
 |-|-|-|-|
@@ -58,6 +61,7 @@ an error whose `id` is null, and closes the connection. The only other message i
 | `clear_breakpoint` | `line` | Removes it | `cleared`, which is false if there was none |
 | `start` | `function`, `args`? | Makes a thread, stopped at the function's header. Each argument is an expression | A status |
 | `run` | `thread`, `step`? | Resumes a stopped thread. `step` is `into`, `over` or `out` | A status, once the thread stops or ends |
+| `run_all` | `threads`? | Resumes several stopped threads at once | `cause`?, and a status for each in `threads`, once they stop or end |
 | `pause` | `thread` | Stops a running thread. One that has stopped already keeps its reason | A status |
 | `pause_all` | | Stops every running thread at once, and answers their open calls first | What `threads` would then give |
 | `kill` | `thread` | Ends a thread | A status |
@@ -68,12 +72,24 @@ an error whose `id` is null, and closes the connection. The only other message i
 
 **A status** has the `thread` and its `state`: `running`, `stopped`, `finished` (with the returned
 `value`) or `killed`. A stopped one has a `function`, a `line` and a `reason`: `entry`, `step`,
-`breakpoint`, `pause` or `error` (with a `message`). After an error a thread can be inspected and
-killed, but not run.
+`breakpoint`, `pause`, `held` or `error` (with a `message`). After an error a thread can be inspected
+and killed, but not run.
 
 **Steps.** A thread stops before a statement, or in a caller just after a return. `into` goes to the
 next such place. `over` goes to the next statement of the current call, and `out` passes them all.
 Both stop in the caller when the current call returns. Any other stop ends the step.
+
+**Running together.** A `run_all`'s *members* are the threads that it lists, in any order, or else
+every stopped thread that hasn't failed. Several `run` and `run_all` calls may be open at once.
+
+- When a member stops, it's the `cause`. The others stop where they are, before any takes another
+  turn, with the reason `held`. A held thread is an ordinary stopped thread.
+- A member that finishes or is killed leaves the rest running. There's no `cause` if they all end, or
+  if `load` kills them or `pause_all` stops them.
+- The result lists every member in order of id, including those that ended.
+- All the members' handles go stale, even those of one that's held before it moves.
+- It's a `bad_request` if there would be no members, or an id is repeated. Otherwise the first listed
+  thread that `run` would refuse gives its error. A refused call resumes nothing.
 
 **A variable** has a `name`, a `type` and a `value`, which is a preview that's cut at 120 bytes. A
 list or a record also has a `count` of its parts, and a `handle`. A handle works until its thread
@@ -122,13 +138,13 @@ isn't a bool, the thread stops with the reason `breakpoint` and a `message`, and
   overflow is an error. `len` counts items or characters, and `str` makes a text.
 - A variable is declared above its uses, lasts to the end of its block, and can't hide another. A
   global's first value can't use a variable or call the script's functions.
-- Running threads take turns, each going as far as one `into` step. So a statement that calls none of
-  the script's functions is never interrupted.
+- Running threads take turns in order of id, carrying on after the one that moved last. Each goes as
+  far as one `into` step. So a statement that calls none of the script's functions is never interrupted.
 - How a race comes out depends on how many turns go by between your calls. None do between calls that
   the server reads together, but a write of over 4 KiB may be read in parts, and the network may split
   any write. So inspecting between two `run` calls can give the first thread a head start, as waiting
-  would. For a race that repeats exactly, begin each thread with an empty `while` that waits for a
-  global, and then run one more thread that sets it.
+  would. For a race that repeats exactly, resume its threads only by `run_all` with no list, one call at
+  a time. Then no breakpoint, step, pause or wait changes it.
 
 ## Limits
 

@@ -2,23 +2,30 @@
 import ./breakpoints { Breakpoints }
 import ./call_stack { CallStack }
 import ./compiler { Script, compile }
+import ./group { Group, GroupId, Outcome }
 import ./protocol { CallId }
 import ./refusal { Refusal }
 import ./stepping { Step }
-import ./thread { Status, Thread, ThreadId }
+import ./thread { Run, Status, Thread, ThreadId }
 import ./value { Value }
 
 const max_source_size = 64 << 10
 const max_threads = 32
 
-// Something that the client has to be told. `run_ended` is the answer to a run call.
-pub type Notice = output(ThreadId, Text) | run_ended(CallId, Status)
+// Something that the client has to be told. The last two answer a run and a run_all call.
+pub type Notice =
+  | output(ThreadId, Text)
+  | member_finished(ThreadId, Text)
+  | run_ended(CallId, Status)
+  | run_all_ended(CallId, Outcome)
 
 pub type Debugger {
   pub readonly script: Script = Script {},
   pub readonly threads: Map<ThreadId, Thread> = Map(),  // In order of id, without those that ended.
+  pub readonly groups: Map<GroupId, Group> = Map(),     // One for each open run_all call.
   breakpoints: Breakpoints = Breakpoints.new(),
   next_id: ThreadId = 1,
+  next_group: GroupId = 1,
   last_to_run: ThreadId = 0,
   pub readonly notices: List<Notice> = [],
 }
@@ -29,7 +36,7 @@ pub type Debugger {
   claim every method except [take_turn] { @last_to_run == old @last_to_run }
 
   // A run call is never lost or answered twice: it leaves its thread just as a notice answers it.
-  claim every method except [resume, report, take_notices] {
+  claim every method except [resume, resume_all, report, report_stop, take_notices] {
     every call: CallId { @answers_owed(call) == (old self).answers_owed(call) }
   }
 
@@ -58,10 +65,16 @@ pub spec fn Debugger.answers_owed(self, call: CallId) -> Int {
 }
 
 pub spec fn Debugger.open_runs(self, call: CallId) -> Int {
-  @threads.values().count(each => each.state is :running(run) and run.call == call)
+  @threads.values().count(each => each.state is :running(run) and run.caller == :run(call))
+    + @groups.values().count(group => group.call == call)
 }
 
-pub spec fn Notice.answers(self, call: CallId) -> Bool { self is :run_ended(id, _) and id == call }
+pub spec fn Notice.answers(self, call: CallId) -> Bool {
+  match self {
+    :run_ended(id, _) | :run_all_ended(id, _) => id == call
+    :output(_, _) | :member_finished(_, _) => false
+  }
+}
 
 // No thread but this one has changed, appeared or ended.
 pub spec fn Debugger.differs_only_in(self, earlier: Debugger, id: ThreadId) -> Bool {
@@ -90,7 +103,11 @@ pub fn Debugger.load(edit self, source: Str) fails Refusal {
   }
 
   ids = @threads.keys()
-  for id in ids { _ = @kill_existing(id) }
+  for id in ids {
+    run = @threads[id].current_run()
+    @threads[id].kill()
+    _ = @report(id, run)
+  }
 
   @script = script
   @breakpoints = Breakpoints.new()
@@ -162,7 +179,41 @@ pub fn Debugger.resume(edit self, id: ThreadId, call: CallId, step: Step? = none
   }
 
   @require_thread(id)
-  @threads[id].resume(call, step)
+  @threads[id].resume(:run(call), step)
+}
+
+// Resumes the listed threads, or else all that can go on, and returns their ids. The call stays
+// open until a notice answers it.
+pub fn Debugger.resume_all(
+  edit self,
+  call: CallId,
+  listed: List<ThreadId>? = none,
+) -> List<ThreadId> fails Refusal {
+  members = listed else @threads.keys().filter(id => @threads[id].can_resume())
+  check_members(members)
+  for id in members {
+    @require_thread(id)
+    @threads[id].require_resumable()
+  }
+
+  group = @next_group
+  @next_group += 1
+  @groups[group] = Group { call }
+  for id in members { @threads[id].resume(:run_all(group), none) }
+  members
+}
+
+fn check_members(members: [ThreadId]) fails Refusal {
+  if members.is_empty() {
+    fail Refusal { code: :bad_request, message: "there are no threads to run" }
+  }
+
+  var seen = Set<ThreadId>()
+  for id in members {
+    if not seen.add(id) {
+      fail Refusal { code: :bad_request, message: "thread {id} is listed twice" }
+    }
+  }
 }
 
 pub fn Debugger.pause(edit self, id: ThreadId) -> Status fails Refusal {
@@ -171,14 +222,18 @@ pub fn Debugger.pause(edit self, id: ThreadId) -> Status fails Refusal {
   claim if (old self).is_stopped(id) or (old self).is_running(id) { succeeds and @is_stopped(id) }
 
   @require_thread(id)
-  open_call = @threads[id].open_call()
+  run = @threads[id].current_run()
   @threads[id].pause()
-  @report(id, open_call)
+  @report_stop(id, run)
 }
 
 pub fn Debugger.pause_all(edit self) {
   ids = @threads.keys()
-  for id in ids { _ = @pause(id) }
+  for id in ids {
+    run = @threads[id].current_run()
+    @threads[id].pause()
+    _ = @report(id, run)
+  }
 }
 
 pub fn Debugger.kill(edit self, id: ThreadId) -> Status fails Refusal {
@@ -187,15 +242,9 @@ pub fn Debugger.kill(edit self, id: ThreadId) -> Status fails Refusal {
   claim not @threads.has(id)
 
   @require_thread(id)
-  @kill_existing(id)
-}
-
-fn Debugger.kill_existing(edit self, id: ThreadId) -> Status {
-  claim @differs_only_in(old self, id) and not @threads.has(id)
-
-  open_call = @threads[id].open_call()
+  run = @threads[id].current_run()
   @threads[id].kill()
-  @report(id, open_call)
+  @report_stop(id, run)
 }
 
 pub fn Debugger.is_busy(self) -> Bool {
@@ -239,12 +288,12 @@ pub fn Debugger.take_turn(edit self) {
   }
 
   edit current = @threads[id]
-  open_call = current.open_call()
+  run = current.current_run()
   var printed = List<Text>()
   current.advance(@script.functions, @breakpoints, edit @script.globals, edit printed)
   is_running = current.state is :running(_)
   for text in take printed { @notices.push(:output(id, text)) }
-  if not is_running { _ = @report(id, open_call) }
+  if not is_running { _ = @report_stop(id, run) }
 
   // A turn touches no other thread. Saying so keeps the search for the claims above short.
   prove @differs_only_in(old self, id)
@@ -281,18 +330,52 @@ fn Debugger.next_to_run(self) -> ThreadId? {
   first
 }
 
-// For a thread that isn't running: answers the call that was running it, if there was one, and
-// forgets the thread if it has ended.
-fn Debugger.report(edit self, id: ThreadId, open_call: CallId?) -> Status {
+// Reports a thread that has stopped or ended on its own, and not along with all the others. A
+// member that has stopped is the cause of its group's stop.
+fn Debugger.report_stop(edit self, id: ThreadId, run: Run?) -> Status {
+  if run is some(ended) and ended.caller is :run_all(group) and not @threads[id].has_ended() {
+    @hold_members(group, id)
+  }
+
+  @report(id, run)
+}
+
+fn Debugger.hold_members(edit self, group: GroupId, cause: ThreadId) {
+  @groups[group].cause = cause
+  for _, edit member in @threads {
+    if not member.is_running_in(group) { continue }
+    member.hold()
+    @groups[group].statuses.push(member.status())
+  }
+}
+
+// For a thread that isn't running: answers the call that was running it, unless that has other
+// members running, and forgets the thread if it has ended.
+fn Debugger.report(edit self, id: ThreadId, run: Run?) -> Status {
   claim every call: CallId {
-    @answers_owed(call) == (old self).answers_owed(call) + if open_call == call { 1 } else { 0 }
+    @answers_owed(call)
+      == (old self).answers_owed(call) + if run?.caller == :run(call) { 1 } else { 0 }
   }
 
   claim @differs_only_in(old self, id)
   claim every other: ThreadId { @place_in_line(other) <= (old self).place_in_line(other) }
 
   status = @threads[id].status()
-  if open_call is some(call) { @notices.push(:run_ended(call, status)) }
+  match run?.caller {
+    some(:run(call)) => @notices.push(:run_ended(call, status))
+    some(:run_all(group)) => @report_member(group, status)
+    none => {}
+  }
+
   if @threads[id].has_ended() { @threads.retain((other, _) => other != id) }
   status
+}
+
+fn Debugger.report_member(edit self, group: GroupId, status: Status) {
+  if status.value is some(value) { @notices.push(:member_finished(status.thread, value)) }
+  @groups[group].statuses.push(status)
+  if @threads.any((_, each) => each.is_running_in(group)) { return }
+
+  @notices.push(:run_all_ended(@groups[group].call, @groups[group].outcome()))
+  @groups.swap_remove(group)
 }

@@ -38,6 +38,7 @@ fn Debugger.happenings(edit self) -> List<Text> {
   for _ in 0..1000 { @take_turn() }
   @take_notices().map(notice => match notice {
     :output(id, text) => "{id} printed {text}"
+    :member_finished(_, _) | :run_all_ended(_, _) => panic("these tests make no run_all call")
     :run_ended(call, status) => {
       place = if status.line is some(line) { "line {line}" } else { none }
       parts = [status.reason?.name else status.state.name, place, status.message, status.value]

@@ -68,9 +68,9 @@ pub fn Handles.target(self, handle: Handle) -> Target fails Refusal {
   fail Refusal { code: :unknown_handle, message: "there is no handle {handle}" }
 }
 
-pub fn Handles.release(edit self, id: ThreadId) {
-  @targets.retain((_, target) => target.thread != id)
-  @by_target.retain((target, _) => target.thread != id)
+pub fn Handles.release(edit self, ids: [ThreadId]) {
+  @targets.retain((_, target) => not ids.has(target.thread))
+  @by_target.retain((target, _) => not ids.has(target.thread))
 }
 
 pub fn Handles.release_all(edit self) {

@@ -3,7 +3,7 @@ fn frame_of(id: ThreadId, frame: Int) -> Target { Target { thread: id, origin: :
 test "a target keeps its handle until its thread's are released, and then gets a new one" {
   var handles = Handles.new()
   expect [1, 2, 1].map(id => handles.grant(frame_of(id, 0))) == [1, 2, 1]
-  handles.release(1)
+  handles.release([1])
   expect handles.grant(frame_of(1, 0)) == 3
   expect handles.target(1) fails Refusal { code: :stale_handle, .. }
   expect handles.target(2) == frame_of(2, 0)
@@ -15,6 +15,6 @@ test "at the limit, only new targets are refused" {
   for frame in 0..50_000 { _ = handles.grant(frame_of(1, frame)) }
   expect handles.grant(frame_of(2, 0)) fails Refusal { code: :over_limit, .. }
   expect handles.grant(frame_of(1, 0)) == 1
-  handles.release(1)
+  handles.release([1])
   expect handles.grant(frame_of(2, 0)) == 50_001
 }

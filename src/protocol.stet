@@ -20,6 +20,7 @@ pub type Call =
   | clear_breakpoint(ClearBreakpoint)
   | start(Start)
   | run(Run)
+  | run_all(RunAll)
   | pause(OfThread)
   | pause_all
   | kill(OfThread)
@@ -34,6 +35,8 @@ pub spec fn Call.only_looks(self) -> Bool {
   self is :threads | :stack(_) | :variables(_) | :evaluate(_)
 }
 
+pub spec fn Call.resumes(self) -> Bool { self is :run(_) | :run_all(_) }
+
 pub type Expression = Text where it.size <= max_expression_size
 
 pub data Load { source: Text }
@@ -41,6 +44,9 @@ pub data SetBreakpoint { line: Int, condition: Expression? = none }
 pub data ClearBreakpoint { line: Int }
 pub data Run { thread: ThreadId, step: Step? = none }
 pub data OfThread { thread: ThreadId }
+
+// Without a list, it's for every stopped thread that hasn't failed.
+pub data RunAll { threads: List<ThreadId>? = none }
 
 pub type PageSize = Int where 1 <= it <= 1000
 pub data Variables { handle: Handle, start: Size = 0, count: PageSize = 100 }
@@ -73,12 +79,16 @@ pub fn read_call(line: [u8]) -> Call fails Refusal {
 }
 
 // What a session sends.
-pub type Message = result(CallId, json.RawJson) | error(CallId, Refusal) | output(ThreadId, Text)
+pub type Message =
+  | result(CallId, json.RawJson)
+  | error(CallId, Refusal)
+  | output(ThreadId, Text)
+  | finished(ThreadId, Text)
 
 pub spec fn Message.answers(self, call: CallId) -> Bool {
   match self {
     :result(id, _) | :error(id, _) => id == call
-    :output(_, _) => false
+    :output(_, _) | :finished(_, _) => false
   }
 }
 
@@ -86,10 +96,13 @@ pub fn Message.line(self) -> Text {
   match self {
     :result(id, result) => json.object().int("id", id).json("result", result).finish() + "\n"
     :error(id, refusal) => error_line(id, refusal)
-    :output(id, text) => {
-      json.object().text("event", "output").int("thread", id).text("text", text).finish() + "\n"
-    }
+    :output(id, text) => event_line("output", id, "text", text)
+    :finished(id, value) => event_line("finished", id, "value", value)
   }
+}
+
+fn event_line(event: Str, id: ThreadId, field: Str, text: Str) -> Text {
+  json.object().text("event", event).int("thread", id).text(field, text).finish() + "\n"
 }
 
 // The id is none for an error that ends the connection.

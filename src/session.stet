@@ -101,7 +101,9 @@ fn pass_on_notices(edit debugger: Debugger, edit outgoing: List<Message>) {
   for notice in debugger.take_notices() {
     outgoing.push(match notice {
       :output(id, text) => :output(id, text)
+      :member_finished(id, value) => :finished(id, value)
       :run_ended(call, status) => :result(call, json.encode_raw(status))
+      :run_all_ended(call, outcome) => :result(call, json.encode_raw(outcome))
     })
   }
 }
@@ -120,7 +122,7 @@ fn Session.perform(edit self, id: CallId, call: Call) -> RawJson? fails Refusal 
       and if succeeds {
         @debugger.threads.get(run.thread) is some(now)
           and now.state is :running(started)
-          and started.call == id
+          and started.caller == :run(id)
           and started.step == run.step
           and started.start_depth == was.stack.frames.size
       }
@@ -131,12 +133,12 @@ fn Session.perform(edit self, id: CallId, call: Call) -> RawJson? fails Refusal 
     succeeds and @debugger.is_stopped(pause.thread)
   }
 
-  // A call stays open just if it's a run that was accepted.
-  claim if succeeds { (result is none) == (call is :run(_)) }
+  // A call stays open just if it's a run or a run_all that was accepted.
+  claim if succeeds { (result is none) == call.resumes() }
   claim every other: CallId {
     @replies_owed(other)
       == (old self).replies_owed(other)
-        + if succeeds and call is :run(_) and other == id { 1 } else { 0 }
+        + if succeeds and call.resumes() and other == id { 1 } else { 0 }
   }
 
   reply: RawJson? = match call {
@@ -159,7 +161,11 @@ fn Session.perform(edit self, id: CallId, call: Call) -> RawJson? fails Refusal 
     }
     :run(run) => {
       @debugger.resume(run.thread, id, run.step)
-      @handles.release(run.thread)
+      @handles.release([run.thread])
+      none
+    }
+    :run_all(run) => {
+      @handles.release(@debugger.resume_all(id, run.threads))
       none
     }
     :pause(pause) => json.encode_raw(@debugger.pause(pause.thread))
@@ -169,7 +175,7 @@ fn Session.perform(edit self, id: CallId, call: Call) -> RawJson? fails Refusal 
     }
     :kill(kill) => {
       status = @debugger.kill(kill.thread)
-      @handles.release(kill.thread)
+      @handles.release([kill.thread])
       json.encode_raw(status)
     }
     :threads => list_threads(@debugger)

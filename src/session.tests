@@ -64,7 +64,7 @@ const endings = `
 // Returns the members of a random call, apart from its id.
 fn random_call(edit rng: random.Rng, newest_thread: Int) -> Text {
   of_thread = "\"thread\":{newest_thread - rng.below(3)}"
-  match rng.below(21) {
+  match rng.below(24) {
     0 => `"call":"load","source":` + json.quote(endings)
     1 | 2 => `"call":"start","function":"spin"`
     3 => `"call":"start","function":"finish"`
@@ -77,11 +77,20 @@ fn random_call(edit rng: random.Rng, newest_thread: Int) -> Text {
     12 => `"call":"run","step":"over",` + of_thread
     13 => `"call":"dance"`
     14 => `"call":"pause_all"`
+    15 => `"call":"run_all"`
+    16 | 17 => "\"call\":\"run_all\",\"threads\":[{newest_thread},{newest_thread - rng.below(3)}]"
     else => `"call":"run",` + of_thread
   }
 }
 
-test "each call is answered once, and only a running thread's run call is left open" (seed: u32) {
+fn calls_of_running_threads(debugger: Debugger) -> List<CallId> {
+  debugger.threads.filter_map((_, thread) => thread.current_run()).map(run => match run.caller {
+    :run(call) => call
+    :run_all(group) => debugger.groups[group].call
+  })
+}
+
+test "each call is answered once, and only a running thread's call is left open" (seed: u32) {
   var session = Session.new(), rng = random.new(seed), open = Set<CallId>(), newest_thread = 0
   session.debugger.load(endings)
   for id in 0..100 {
@@ -94,7 +103,7 @@ test "each call is answered once, and only a running thread's run call is left o
       newest_thread = max(newest_thread, reply.at("result").at("thread").as_int() else 0)
     }
 
-    expect open == Set.of(session.debugger.threads.filter_map((_, thread) => thread.open_call()))
+    expect open == Set.of(calls_of_running_threads(session.debugger))
   }
 }
 

@@ -4,6 +4,7 @@ import ./breakpoints { Breakpoints }
 import ./call_stack { Arrival, CallStack }
 import ./code { Functions }
 import ./globals { Globals }
+import ./group { GroupId }
 import ./protocol { CallId }
 import ./refusal { Refusal }
 import ./stepping { Step }
@@ -11,11 +12,13 @@ import ./value { Value }
 
 pub type ThreadId = Int
 
-pub type Reason = entry | step | breakpoint | pause | error
+pub type Reason = entry | step | breakpoint | pause | error | held
 
-// A run call, which is open for as long as its thread is running. Without a step, it goes on until
-// something else stops it.
-pub data Run { call: CallId, step: Step?, start_depth: Int }
+// The open call that resumed a thread.
+pub type Caller = run(CallId) | run_all(GroupId)
+
+// Without a step, a run goes on until something else stops it.
+pub data Run { caller: Caller, step: Step?, start_depth: Int }
 
 pub type State = running(Run) | stopped(reason: Reason, message: Text?) | finished(Value) | killed
 
@@ -43,9 +46,15 @@ pub type Thread {
 
 pub fn Thread.new(id: ThreadId, take stack: CallStack) -> Thread { Thread { id, stack } }
 
-pub fn Thread.open_call(self) -> CallId? {
-  if @state is :running(run) { run.call } else { none }
+pub fn Thread.current_run(self) -> Run? {
+  if @state is :running(run) { run } else { none }
 }
+
+pub fn Thread.is_running_in(self, group: GroupId) -> Bool {
+  @state is :running(run) and run.caller == :run_all(group)
+}
+
+pub fn Thread.can_resume(self) -> Bool { @state is :stopped(reason, _) and reason is not :error }
 
 pub fn Thread.has_ended(self) -> Bool { @state is :finished(_) | :killed }
 
@@ -55,23 +64,33 @@ pub fn Thread.require_stopped(self) fails Refusal {
   }
 }
 
-pub fn Thread.resume(edit self, call: CallId, step: Step?) fails Refusal {
-  claim if succeeds {
-    @state == :running(Run { call, step, start_depth: old @stack.depth() })
-  }
-
+pub fn Thread.require_resumable(self) fails Refusal {
   @require_stopped()
-  if @state is :stopped(:error, _) {
+  if not @can_resume() {
     fail Refusal { code: :thread_failed, message: "thread {@id} can't go on after its error" }
   }
+}
 
-  @state = :running(Run { call, step, start_depth: @stack.depth() })
+pub fn Thread.resume(edit self, caller: Caller, step: Step?) fails Refusal {
+  claim if succeeds {
+    @state == :running(Run { caller, step, start_depth: old @stack.depth() })
+  }
+
+  @require_resumable()
+  @state = :running(Run { caller, step, start_depth: @stack.depth() })
 }
 
 // Between calls of `advance`, a thread is always at a place where it can stop. One that has stopped
 // already keeps its reason.
 pub fn Thread.pause(edit self) {
   if @state is :running(_) { @state = :stopped(:pause, none) }
+}
+
+// Stops a member of a group because of another member.
+pub fn Thread.hold(edit self) {
+  require @state is :running(_)
+
+  @state = :stopped(:held, none)
 }
 
 pub fn Thread.kill(edit self) { @state = :killed }

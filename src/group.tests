@@ -1,0 +1,203 @@
+import ./client { Client }
+import ./inspection { StackView }
+
+const script = `
+  let total = 0
+  fn add(n) {
+    while n > 0 {
+      let t = total
+      total = t + 1
+      n = n - 1
+    }
+    return total
+  }
+  fn outer() {
+    let x = add(2)
+    print x
+  }
+  fn spin() {
+    while true {
+    }
+  }
+  fn bad() {
+    fail "no"
+  }
+  `
+
+// Starts a thread for each call, such as `add(2)`.
+fn started(calls: [Str]) -> Client {
+  var client = Client.new(script, [])
+  for call in calls { client.start(call) }
+  client
+}
+
+fn Client.start(edit self, call: Str) {
+  (name, rest) = call.trim_suffix(")").cut('(')
+  args = if rest is some(argument) and not argument.is_empty() { json.quote(argument) } else { "" }
+  expect @call("start", "\"function\":\"{name}\",\"args\":[{args}]").contains("entry")
+}
+
+// As in "1 breakpoint add 5" or "2 finished 3".
+fn brief(status: Status) -> Text {
+  line = status.line.map(number => "{number}")
+  parts = [status.reason?.name else status.state.name, status.function, line, status.value]
+  "{status.thread} {parts.filter_map(part => part).join(" ")}"
+}
+
+// Describes each event, and each result that has one or more statuses.
+fn briefs(lines: Str) -> List<Text> {
+  lines.lines().map(line => {
+    message = json.parse(line)
+    result = message.at("result")
+    if message.at("event").as_text() is some(event) {
+      text = message.at(if event == "output" { "text" } else { "value" }).text()
+      return "{event} of {message.at("thread").int()}: {text}"
+    }
+
+    if result.get("threads") is none { return brief(result.decode<Status>()) }
+    outcome = result.decode<Outcome>()
+    cause = outcome.cause.map(id => "cause {id}: ") else ""
+    cause + outcome.threads.map(status => brief(status)).join(", ")
+  })
+}
+
+fn ids(lines: Str) -> List<Int> {
+  lines.lines().filter_map(line => json.parse(line).at("id").as_int())
+}
+
+// Leaves a call open, and returns its id.
+fn Client.open(edit self, name: Str, fields: Str = "") -> Int {
+  expect @send(name, fields) == ""
+  @last_id
+}
+
+fn Client.run_all(edit self, fields: Str = "") -> List<Text> {
+  _ = @open("run_all", fields)
+  briefs(@wait())
+}
+
+fn Client.total(edit self) -> Text {
+  json.parse(@call("evaluate", `"expression":"total"`)).at("value").text()
+}
+
+fn Client.take_handle(edit self, id: ThreadId) -> Int {
+  json.decode<StackView>(@call("stack", "\"thread\":{id}")).frames[0].locals
+}
+
+// Returns "works", or the error's code.
+fn Client.try_handle(edit self, handle: Int) -> Text {
+  reply = @call("variables", "\"handle\":{handle}")
+  if reply.starts_with(`{"variables":`) { "works" } else { reply }
+}
+
+test "members run to their ends, and each says when it finishes" {
+  var client = started(["add(2)", "add(3)"])
+  expect client.open("run_all", each("", `"threads":[1,2]`, `"threads":[2,1]`)) == 4
+  expect client.wait().lines() == [
+    `{"event":"finished","thread":1,"value":"2"}`,
+    `{"event":"finished","thread":2,"value":"3"}`,
+    `{"id":4,"result":{"threads":[{"thread":1,"state":"finished","value":"2"},{"thread":2,"state":"finished","value":"3"}]}}`,
+  ]
+
+  expect client.total() == "3"
+  expect client.call("run_all", "") == "bad_request"
+}
+
+test "one member's breakpoint holds the others, and the race goes on from there" {
+  var client = started(["add(2)", "add(3)"])
+  _ = client.call("set_breakpoint", `"line":5`)
+  _ = client.open("run_all")
+  expect client.wait()
+    == `{"id":5,"result":{"cause":1,"threads":[`
+      + `{"thread":1,"state":"stopped","reason":"breakpoint","function":"add","line":5},`
+      + `{"thread":2,"state":"stopped","reason":"held","function":"add","line":4}]}}`
+      + "\n"
+  expect client.run_all() == ["cause 2: 1 held add 5, 2 breakpoint add 5"]
+  expect client.total() == "0"
+  expect client.run_all() == ["cause 1: 1 breakpoint add 5, 2 held add 4"]
+  expect client.run_all() == ["cause 2: 1 held add 5, 2 breakpoint add 5"]
+  expect client.run_all() == ["finished of 1: 2", "cause 2: 1 finished 2, 2 breakpoint add 5"]
+  expect client.run_all() == ["finished of 2: 3", "2 finished 3"]
+}
+
+test "a held thread can be paused, run alone or killed like any other" {
+  var client = started(["add(2)", "add(1)", "bad()"])
+  expect client.run_all() == ["cause 3: 1 held add 4, 2 held add 4, 3 error bad 19"]
+  expect briefs(client.send("pause", `"thread":1`)) == ["1 held add 4"]
+  _ = client.call("set_breakpoint", `"line":4`)
+  expect briefs(client.run(2)) == ["2 finished 1"]
+  expect briefs(client.send("kill", `"thread":1`)) == ["1 killed"]
+  expect client.call("run_all", "") == "bad_request"
+}
+
+test "a kill leaves the other members running, and a pause holds them" {
+  var client = started(["spin()", "spin()", "spin()", "spin()"])
+  together = client.open("run_all", `"threads":[1,2,3]`)
+  _ = client.open("run", `"thread":4`)
+  expect client.wait() == ""
+  expect client.call("run", `"thread":2`) == "thread_running"
+  expect briefs(client.send("kill", `"thread":1`)) == ["1 killed"]
+  expect client.wait() == ""
+
+  lines = client.send("pause", `"thread":3`)
+  expect ids(lines) == [together, client.last_id]
+  expect briefs(lines) == ["cause 3: 1 killed, 2 held spin 15, 3 pause spin 15", "3 pause spin 15"]
+  expect briefs(client.send("threads", "")) == ["2 held spin 15, 3 pause spin 15, 4 running"]
+}
+
+test "killing the last member answers the call, with no cause" {
+  var client = started(["spin()", "add(1)"])
+  expect client.run_all() == ["finished of 2: 1"]
+  expect briefs(client.send("kill", `"thread":1`)) == ["1 killed, 2 finished 1", "1 killed"]
+}
+
+test "pause_all gives every member the reason pause, and no call a cause" {
+  var client = started(["spin()", "spin()", "spin()", "spin()", "spin()"])
+  open = [
+    client.open("run_all", `"threads":[1,2]`),
+    client.open("run_all", `"threads":[3]`),
+    client.open("run", `"thread":4`),
+  ]
+
+  expect client.wait() == ""
+  lines = client.send("pause_all", "")
+  expect ids(lines) == open[..] + [client.last_id]
+  paused: List<Text> = ["1 pause spin 15, 2 pause spin 15", "3 pause spin 15", "4 pause spin 15"]
+  listed = paused.join(", ") + ", 5 entry spin 14"
+  expect briefs(lines) == paused + [listed]
+  expect briefs(client.send("pause_all", "")) == [listed]
+}
+
+test "calls that share an id keep their own members" {
+  var client = started(["spin()", "spin()", "spin()", "spin()"])
+  shared_id = client.open("run_all", `"threads":[1,3]`)
+  client.last_id -= 1
+  expect client.open("run_all") == shared_id
+  expect client.wait() == ""
+  expect briefs(client.send("pause", `"thread":4`))[0] == "cause 4: 2 held spin 15, 4 pause spin 15"
+  expect briefs(client.send("pause", `"thread":1`))[0] == "cause 1: 1 pause spin 15, 3 held spin 15"
+}
+
+test "a refused run_all resumes nothing, and leaves every handle working" {
+  var client = started(["add(1)", "bad()", "spin()", "add(0)"])
+  expect client.run(2).contains("error") and client.run(4).contains("finished")
+  expect client.run(3) == ""
+  handles = [1, 2].map(id => client.take_handle(id))
+  before = client.call("threads", "")
+  (fields, expected) = each(
+    (`"threads":[]`, "bad_request"),
+    (`"threads":[1,9,2,9]`, "bad_request"),
+    (`"threads":1`, "bad_request"),
+    (`"threads":[1,2,3]`, "thread_failed"),
+    (`"threads":[1,3,2]`, "thread_running"),
+    (`"threads":[1,4,9]`, "thread_ended"),
+    (`"threads":[1,9,4]`, "unknown_thread"),
+  )
+  expect client.call("run_all", fields) == expected
+  expect client.call("threads", "") == before
+  expect handles.all(handle => client.try_handle(handle) == "works")
+
+  // With no list, the failed thread and the running one are left out.
+  expect client.run_all() == ["finished of 1: 1", "1 finished 1"]
+  expect handles.map(handle => client.try_handle(handle)) == ["stale_handle", "works"]
+}
