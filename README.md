@@ -61,7 +61,7 @@ marks an optional field.
 | `clear_breakpoint` | `line` | Removes it | `cleared`, which is false if there was none |
 | `start` | `function`, `args`? | Makes a thread, stopped at the function's header. Each argument is an expression | A status |
 | `run` | `thread`, `step`? | Resumes a stopped thread. `step` is `into`, `over` or `out` | A status, once the thread stops or ends |
-| `run_all` | `threads`? | Resumes several stopped threads at once | `cause`?, and a status for each in `threads`, once they stop or end |
+| `run_all` | `threads`?, `thread`?, `step`? | Resumes several stopped threads at once. `thread` takes the `step`, while the others run freely | `cause`?, and a status for each in `threads`, once they stop or end |
 | `pause` | `thread` | Stops a running thread. One that has stopped already keeps its reason | A status |
 | `pause_all` | | Stops every running thread at once, and answers their open calls first | What `threads` would then give |
 | `kill` | `thread` | Ends a thread | A status |
@@ -82,14 +82,16 @@ Both stop in the caller when the current call returns. Any other stop ends the s
 **Running together.** A `run_all`'s *members* are the threads that it lists, in any order, or else
 every stopped thread that hasn't failed. Several `run` and `run_all` calls may be open at once.
 
-- When a member stops, it's the `cause`. The others stop where they are, before any takes another
-  turn, with the reason `held`. A held thread is an ordinary stopped thread.
-- A member that finishes or is killed leaves the rest running. There's no `cause` if they all end, or
-  if `load` kills them or `pause_all` stops them.
+- When a member stops, or the stepping member finishes or is killed, it's the `cause`. The others stop
+  where they are, before any takes another turn, with the reason `held`. That may end a step over
+  inside a call. A held thread is an ordinary stopped thread.
+- Any other member that finishes or is killed leaves the rest running. There's no `cause` if they all
+  end that way, or if `load` kills them or `pause_all` stops them.
 - The result lists every member in order of id, including those that ended.
 - All the members' handles go stale, even those of one that's held before it moves.
-- It's a `bad_request` if there would be no members, or an id is repeated. Otherwise the first listed
-  thread that `run` would refuse gives its error. A refused call resumes nothing.
+- It's a `bad_request` if there would be no members, an id is repeated, only one of `thread` and
+  `step` is given, or `thread` isn't a member. Otherwise the first listed thread that `run` would
+  refuse gives its error. A refused call resumes nothing.
 
 **A variable** has a `name`, a `type` and a `value`, which is a preview that's cut at 120 bytes. A
 list or a record also has a `count` of its parts, and a `handle`. A handle works until its thread

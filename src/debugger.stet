@@ -3,7 +3,7 @@ import ./breakpoints { Breakpoints }
 import ./call_stack { CallStack }
 import ./compiler { Script, compile }
 import ./group { Group, GroupId, Outcome }
-import ./protocol { CallId }
+import ./protocol { CallId, RunAll }
 import ./refusal { Refusal }
 import ./stepping { Step }
 import ./thread { Run, Status, Thread, ThreadId }
@@ -184,13 +184,10 @@ pub fn Debugger.resume(edit self, id: ThreadId, call: CallId, step: Step? = none
 
 // Resumes the listed threads, or else all that can go on, and returns their ids. The call stays
 // open until a notice answers it.
-pub fn Debugger.resume_all(
-  edit self,
-  call: CallId,
-  listed: List<ThreadId>? = none,
-) -> List<ThreadId> fails Refusal {
-  members = listed else @threads.keys().filter(id => @threads[id].can_resume())
-  check_members(members)
+pub fn Debugger.resume_all(edit self, call: CallId, request: RunAll) -> List<ThreadId>
+    fails Refusal {
+  members = request.threads else @threads.keys().filter(id => @threads[id].can_resume())
+  check_members(members, request.thread)
   for id in members {
     @require_thread(id)
     @threads[id].require_resumable()
@@ -199,11 +196,15 @@ pub fn Debugger.resume_all(
   group = @next_group
   @next_group += 1
   @groups[group] = Group { call }
-  for id in members { @threads[id].resume(:run_all(group), none) }
+  for id in members {
+    step = if request.thread == id { request.step } else { none }
+    @threads[id].resume(:run_all(group), step)
+  }
+
   members
 }
 
-fn check_members(members: [ThreadId]) fails Refusal {
+fn check_members(members: [ThreadId], stepping: ThreadId?) fails Refusal {
   if members.is_empty() {
     fail Refusal { code: :bad_request, message: "there are no threads to run" }
   }
@@ -213,6 +214,10 @@ fn check_members(members: [ThreadId]) fails Refusal {
     if not seen.add(id) {
       fail Refusal { code: :bad_request, message: "thread {id} is listed twice" }
     }
+  }
+
+  if stepping is some(id) and not members.has(id) {
+    fail Refusal { code: :bad_request, message: "thread {id} isn't one of those to run" }
   }
 }
 
@@ -331,10 +336,10 @@ fn Debugger.next_to_run(self) -> ThreadId? {
 }
 
 // Reports a thread that has stopped or ended on its own, and not along with all the others. A
-// member that has stopped is the cause of its group's stop.
+// member stops its whole group, unless it has ended and wasn't taking the step.
 fn Debugger.report_stop(edit self, id: ThreadId, run: Run?) -> Status {
-  if run is some(ended) and ended.caller is :run_all(group) and not @threads[id].has_ended() {
-    @hold_members(group, id)
+  if run is some(Run { caller: :run_all(group), step, .. }) {
+    if step is not none or not @threads[id].has_ended() { @hold_members(group, id) }
   }
 
   @report(id, run)

@@ -188,6 +188,11 @@ test "a refused run_all resumes nothing, and leaves every handle working" {
     (`"threads":[]`, "bad_request"),
     (`"threads":[1,9,2,9]`, "bad_request"),
     (`"threads":1`, "bad_request"),
+    (`"threads":[9],"thread":9`, "bad_request"),
+    (`"threads":[9],"thread":1,"step":"over"`, "bad_request"),
+    (`"thread":2,"step":"over"`, "bad_request"),
+    (`"thread":3,"step":"over"`, "bad_request"),
+    (`"threads":[1,9],"thread":9,"step":"over"`, "unknown_thread"),
     (`"threads":[1,2,3]`, "thread_failed"),
     (`"threads":[1,3,2]`, "thread_running"),
     (`"threads":[1,4,9]`, "thread_ended"),
@@ -200,4 +205,66 @@ test "a refused run_all resumes nothing, and leaves every handle working" {
   // With no list, the failed thread and the running one are left out.
   expect client.run_all() == ["finished of 1: 1", "1 finished 1"]
   expect handles.map(handle => client.try_handle(handle)) == ["stale_handle", "works"]
+}
+
+const step_over = `"thread":1,"step":"over"`
+
+test "one member steps while the others run freely" {
+  var client = started(["outer()", "add(5)"])
+  expect client.run_all(step_over) == ["cause 1: 1 step outer 11, 2 held add 2"]
+  expect client.run_all(step_over) == ["cause 1: 1 step outer 12, 2 held add 6"]
+  expect client.run_all(step_over) == ["output of 1: 2", "cause 1: 1 step outer 13, 2 held add 3"]
+  expect client.run_all(step_over)
+    == ["finished of 1: nil", "cause 1: 1 finished nil, 2 held add 4"]
+}
+
+test "another member's error ends a step over inside the call" {
+  var client = started(["outer()", "bad()"])
+  expect client.run_all(step_over) == ["cause 1: 1 step outer 11, 2 held bad 18"]
+  expect client.run_all(step_over) == ["cause 2: 1 held add 3, 2 error bad 19"]
+  handle = client.take_handle(1)
+  expect client.call("run_all", `"threads":[1,2]`) == "thread_failed"
+  expect client.call("run_all", `"threads":[9,2]`) == "unknown_thread"
+  expect client.call("run_all", each(`"threads":[1,1]`, `"threads":[]`, `"step":"over"`))
+    == "bad_request"
+  expect client.try_handle(handle) == "works"
+  expect client.run_all() == ["output of 1: 2", "finished of 1: nil", "1 finished nil"]
+}
+
+test "another member's end doesn't end a step, and the last one left is still the cause" {
+  var client = started(["outer()", "add(0)", "spin()"])
+  _ = client.open("run_all", `"thread":1,"step":"out"`)
+  expect briefs(client.wait(9)) == ["finished of 2: 0"]
+  expect briefs(client.send("kill", `"thread":3`)) == ["3 killed"]
+  expect briefs(client.wait()).last() == "cause 1: 1 finished nil, 2 finished 0, 3 killed"
+}
+
+test "every member's handles go stale, even if it never moves, and no other thread's do" {
+  var client = started(["add(1)", "add(1)", "add(1)"])
+  handles = [1, 2, 3].map(id => client.take_handle(id))
+  expect client.run_all(`"threads":[2,1],"thread":1,"step":"into"`)
+    == ["cause 1: 1 step add 3, 2 held add 2"]
+  expect handles.map(handle => client.try_handle(handle))
+    == ["stale_handle", "stale_handle", "works"]
+  expect briefs(client.send("threads", "")) == ["1 step add 3, 2 held add 2, 3 entry add 2"]
+}
+
+test "the stepping member is the cause if it's killed, but not if a load kills them all" {
+  var client = started(["spin()", "spin()"])
+  expect client.run_all(`"thread":1,"step":"out"`) == []
+  expect briefs(client.send("kill", `"thread":1`))
+    == ["cause 1: 1 killed, 2 held spin 15", "1 killed"]
+
+  client.start("spin()")
+  open = client.open("run_all", `"thread":2,"step":"out"`)
+  expect client.wait() == ""
+  lines = client.send("load", `"source":` + json.quote(script))
+  expect ids(lines) == [open, client.last_id]
+  expect briefs(lines.lines()[0]) == ["2 killed, 3 killed"]
+}
+
+test "nor is the stepping member the cause if pause_all stops it" {
+  var client = started(["spin()", "spin()"])
+  expect client.run_all("\"thread\":{each(1, 2)},\"step\":\"out\"") == []
+  expect briefs(client.send("pause_all", ""))[0] == "1 pause spin 15, 2 pause spin 15"
 }

@@ -45,8 +45,9 @@ pub data ClearBreakpoint { line: Int }
 pub data Run { thread: ThreadId, step: Step? = none }
 pub data OfThread { thread: ThreadId }
 
-// Without a list, it's for every stopped thread that hasn't failed.
-pub data RunAll { threads: List<ThreadId>? = none }
+// Without a list, it's for every stopped thread that hasn't failed. `thread` takes the step.
+pub data RunAll { threads: List<ThreadId>? = none, thread: ThreadId? = none, step: Step? = none }
+  where (thread is none) == (step is none), "a step and its thread have to be given together"
 
 pub type PageSize = Int where 1 <= it <= 1000
 pub data Variables { handle: Handle, start: Size = 0, count: PageSize = 100 }

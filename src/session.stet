@@ -165,7 +165,7 @@ fn Session.perform(edit self, id: CallId, call: Call) -> RawJson? fails Refusal 
       none
     }
     :run_all(run) => {
-      @handles.release(@debugger.resume_all(id, run.threads))
+      @handles.release(@debugger.resume_all(id, run))
       none
     }
     :pause(pause) => json.encode_raw(@debugger.pause(pause.thread))

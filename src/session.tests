@@ -64,7 +64,7 @@ const endings = `
 // Returns the members of a random call, apart from its id.
 fn random_call(edit rng: random.Rng, newest_thread: Int) -> Text {
   of_thread = "\"thread\":{newest_thread - rng.below(3)}"
-  match rng.below(24) {
+  match rng.below(25) {
     0 => `"call":"load","source":` + json.quote(endings)
     1 | 2 => `"call":"start","function":"spin"`
     3 => `"call":"start","function":"finish"`
@@ -78,7 +78,8 @@ fn random_call(edit rng: random.Rng, newest_thread: Int) -> Text {
     13 => `"call":"dance"`
     14 => `"call":"pause_all"`
     15 => `"call":"run_all"`
-    16 | 17 => "\"call\":\"run_all\",\"threads\":[{newest_thread},{newest_thread - rng.below(3)}]"
+    16 => `"call":"run_all","step":"out",` + of_thread
+    17 | 18 => "\"call\":\"run_all\",\"threads\":[{newest_thread},{newest_thread - rng.below(3)}]"
     else => `"call":"run",` + of_thread
   }
 }
