@@ -27,7 +27,10 @@ fn Trigger.is_met(self, visit: Visit) -> Bool {
   }
 }
 
-data OpenRun { id: Int, step: Step?, own_call: Int }
+// A member of a run_all has no `id` of its own to answer.
+data OpenRun { id: Int?, step: Step?, own_call: Int }
+
+data OpenRunAll { id: Int, members: List<Int>, stepping: Int? }
 
 data PlainThread {
   function: Int,
@@ -52,6 +55,8 @@ type Lockstep {
   rng: random.Rng,
   globals: Variables = first_globals(),
   threads: Map<Int, PlainThread> = Map(),
+  endings: Map<Int, Text> = Map(),  // The status of each thread that has ended.
+  open_run_alls: List<OpenRunAll> = [],
   started_count: Int = 0,
   last_to_run: Int = 0,
   breakpoints: Map<Int, Trigger> = Map(),
@@ -64,10 +69,16 @@ fn summaries(lines: Str) -> List<Text> { lines.lines().map(line => summary(line)
 
 fn summary(line: Str) -> Text {
   message = json.parse(line)
-  values = ["id", "event", "thread", "text"].filter_map(name => scalar(message.at(name)))
+  values = ["id", "event", "thread", "text", "value"].filter_map(name => scalar(message.at(name)))
     + ["code"].filter_map(name => scalar(message.at("error").at(name)))
-    + status_fields.filter_map(name => scalar(message.at("result").at(name)))
-  values.join(" ")
+    + ["cause"].filter_map(name => scalar(message.at("result").at(name)))
+    + status_values(message.at("result"))
+  listed = (message.at("result").at("threads").as_list() else json.no_items).list()
+  ([values] + listed.map(status => status_values(status))).map(part => part.join(" ")).join(", ")
+}
+
+fn status_values(status: json.Node) -> List<Text> {
+  status_fields.filter_map(name => scalar(status.at(name)))
 }
 
 const status_fields: List<Text> = ["thread", "state", "reason", "function", "line", "value"]
@@ -92,38 +103,121 @@ fn Lockstep.start(edit self) {
   @expect_call("start", "\"function\":\"f{function}\",\"args\":[\"2\"]", [expected])
 }
 
+// Why a run of this thread would be refused.
+fn Lockstep.refusal(self, id: Int) -> Text? {
+  if @endings.has(id) { return "thread_ended" }
+  plain = @threads.get(id) else return "unknown_thread"
+  if plain.run is not none { return "thread_running" }
+  if plain.reason == "error" { "thread_failed" } else { none }
+}
+
+fn Lockstep.resume(edit self, id: Int, call: Int?, step: Step?) {
+  edit plain = @threads[id]
+  plain.run = OpenRun { id: call, step, own_call: plain.visit.top().number }
+  @release_handles(id)
+}
+
 fn Lockstep.run(edit self, id: Int) {
   steps: List<Step?> = [:into, :over, :over, :out, none, none]
   step = steps[@rng.below(steps.size)]
   call = @next_id()
-  edit plain = @threads[id]
-  expected: List<Text> = if plain.run is not none {
-    ["{call} thread_running"]
-  } else if plain.reason == "error" {
-    ["{call} thread_failed"]
-  } else {
-    plain.run = OpenRun { id: call, step, own_call: plain.visit.top().number }
-    []
-  }
-
-  if expected.is_empty() { @release_handles(id) }
+  expected: List<Text> = if @refusal(id) is some(code) { ["{call} {code}"] } else { [] }
+  if expected.is_empty() { @resume(id, call, step) }
   step_field = step.map(kind => ",\"step\":\"{kind.name}\"") else ""
   @expect_call("run", "\"thread\":{id}{step_field}", expected)
 }
 
-// Returns the answer to the thread's run call, if one was open.
+// Mostly a thread that's there, and now and then one that has ended or never was.
+fn Lockstep.any_id(edit self) -> Int {
+  if @rng.below(12) == 0 { return @rng.below(@started_count + 2) }
+  @threads.keys()[@rng.below(@threads.size)]
+}
+
+fn Lockstep.run_all(edit self) {
+  var fields = List<Text>(), members = @threads.keys().filter(id => @refusal(id) is none)
+  if @rng.below(2) == 0 {
+    members = List.filled_by(@rng.below(4), _ => @any_id())
+    fields.push("\"threads\":{json.encode(members)}")
+  }
+
+  stepping: Int? = if @rng.below(2) == 0 { @any_id() } else { none }
+  step = Step.all[@rng.below(3)]
+  if stepping is some(id) { fields.push("\"thread\":{id},\"step\":\"{step.name}\"") }
+
+  call = @next_id()
+  refusals: List<Text> = if members.is_empty()
+      or Set.of(members).size < members.size
+      or (stepping is some(id) and not members.has(id)) {
+    ["bad_request"]
+  } else {
+    members.filter_map(id => @refusal(id))
+  }
+
+  if refusals.is_empty() {
+    for id in members {
+      @resume(id, none, if id == stepping { step } else { none })
+    }
+
+    @open_run_alls.push(OpenRunAll { id: call, members: members.sorted(), stepping })
+  }
+
+  @expect_call("run_all", fields.join(","), refusals.first_items(1).map(code => "{call} {code}"))
+}
+
+fn Lockstep.status_of(self, id: Int) -> Text {
+  "{id} {@threads.get(id)?.status() else @endings[id]}"
+}
+
+fn Lockstep.halt(edit self, id: Int, reason: Str) {
+  if @threads.get(id)?.run is none { return }
+  @threads[id].run = none
+  @threads[id].reason = reason
+}
+
+fn Lockstep.run_all_of(self, member: Int) -> OpenRunAll {
+  @open_run_alls.first_where(open => open.members.has(member)) else panic("it's a member")
+}
+
+fn Lockstep.answer(edit self, open: OpenRunAll, cause: Int?) -> Text {
+  for id in open.members { @halt(id, "held") }
+  @open_run_alls.retain(other => other != open)
+  head = if cause is some(id) { "{open.id} {id}" } else { "{open.id}" }
+  ([head] + open.members.map(id => @status_of(id))).join(", ")
+}
+
+// Returns the answer to the thread's call, if one was open.
 fn Lockstep.stop(edit self, id: Int, reason: Str) -> List<Text> {
-  edit plain = @threads[id]
-  run = plain.run.take() else return []
-  plain.reason = reason
-  ["{run.id} {id} {plain.status()}"]
+  run = copy @threads[id].run else return []
+  @halt(id, reason)
+  if run.id is some(call) { ["{call} {@status_of(id)}"] } else { [@answer(@run_all_of(id), id)] }
 }
 
 fn Lockstep.end(edit self, id: Int, status: Str) -> List<Text> {
   run = copy @threads[id].run
   @threads.retain((other, _) => other != id)
   @release_handles(id)
-  if run is some(open) { ["{open.id} {id} {status}"] } else { [] }
+  @endings[id] = status
+  if run is none { return [] }
+  if run?.id is some(call) { return ["{call} {id} {status}"] }
+
+  open = @run_all_of(id)
+  if open.stepping == id { return [@answer(open, id)] }
+  if open.members.all(member => @endings.has(member)) { [@answer(open, none)] } else { [] }
+}
+
+fn Lockstep.pause_all(edit self) {
+  // Each answer comes with the highest id that its call still had running.
+  var answers = List<(Int, Text)>()
+  runs = @threads.filter_map((id, plain) => plain.run?.id.map(call => (id, call)))
+  for id in @threads.keys() { @halt(id, "pause") }
+  for (id, call) in runs { answers.push((id, "{call} {@status_of(id)}")) }
+  for open in copy @open_run_alls {
+    highest = open.members.filter(id => @threads.has(id)).max() else panic("one was running")
+    answers.push((highest, @answer(open, none)))
+  }
+
+  reply = (["{@next_id()}"] + @threads.keys().map(id => @status_of(id))).join(", ")
+  @expect_call("pause_all", "", answers.sorted().map(((_, answer)) => answer) + [reply])
 }
 
 fn Lockstep.pause(edit self, id: Int) {
@@ -162,8 +256,9 @@ fn Lockstep.plain_turn(edit self) -> List<Text> {
   plain.visit = visit
   @globals = visit.globals
 
-  output = visit.printed.map(text => "output {id} {text}")
-  output + match visit.event {
+  var events = visit.printed.map(text => "output {id} {text}")
+  if visit.event is :finished(result) and run.id is none { events.push("finished {id} {result}") }
+  events + match visit.event {
     :finished(result) => @end(id, "finished {result}")
     :crashed => @stop(id, "error")
     :statement if @breakpoints.get(visit.top().line)?.is_met(visit) == true =>
@@ -315,5 +410,24 @@ test "stacks, handles and expressions show what the plain interpreter holds" (se
     id = both.any_thread()
     if id != both.threads.keys()[0] or round % 100 < 30 { both.act(id) }
     both.inspect(both.any_thread())
+  }
+}
+
+test "threads that run together stop, end and lose their handles as the plain model says" (
+  seed: u32,
+) {
+  var both = Lockstep.new(seed)
+  for _ in 0..500 {
+    id = both.any_thread()
+    match both.rng.below(40) {
+      0 => both.pause_all()
+      1 if both.threads.size < 6 => both.start()
+      2..=13 => both.run_all()
+      14..=19 => both.act(id)
+      20 => both.change_breakpoint(id)
+      21 if both.rng.below(2) == 0 => both.kill(id)
+      22..=25 => both.inspect(id)
+      else => both.take_turn()
+    }
   }
 }
