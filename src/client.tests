@@ -2,7 +2,7 @@
 import json
 import ./session { Session }
 
-pub type Client { session: Session = Session.new(), pub last_id: Int = 0 }
+pub type Client { pub readonly session: Session = Session.new(), pub last_id: Int = 0 }
 
 // Loads a script and starts a thread for each of the functions.
 pub fn Client.new(source: Str, functions: [Str]) -> Client {

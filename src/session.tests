@@ -1,6 +1,8 @@
 import random
 import ./client { Client }
 import ./model { Sample }
+import ./stepping { Step }
+import ./value { Value }
 
 // Three threads that race on one global.
 fn racing_client(sample: Sample) -> Client {
@@ -45,6 +47,53 @@ test "racing threads compute the same however much they're inspected" (seed: u32
 
   expect prying.wait() == quiet.wait()
   expect prying.call("evaluate", `"expression":"g"`) == quiet.call("evaluate", `"expression":"g"`)
+}
+
+// Sometimes pauses, inspects or changes a breakpoint, and then lets a few turns go by.
+fn Client.meddle(edit self, edit rng: random.Rng) -> Text {
+  line = "\"line\":{rng.below(60)}"
+  sent = match rng.below(12) {
+    0 => @send("pause", "\"thread\":{1 + rng.below(3)}")
+    1 => @send("pause_all", "")
+    2 => @send("set_breakpoint", line)
+    3 => @send("set_breakpoint", line + `,"condition":"1 / g == 1"`)
+    4 => @send("clear_breakpoint", line)
+    else => {
+      @pry(edit rng)
+      ""
+    }
+  }
+
+  sent + @wait(rng.below(6))
+}
+
+// Sends run_all with no list, one call at a time, until no thread can go on. Returns the events,
+// the threads that are left and the globals.
+fn race_to_the_end(sample: Sample, seed: u32?) -> (List<Text>, Text, List<Value>) {
+  var client = racing_client(sample), rng = random.new(seed else 0), lines = ""
+  loop {
+    ready = client.session.debugger.threads.filter((_, each) => each.can_resume()).keys()
+    stepping = rng.choice(ready) else break
+    step = "\"thread\":{stepping},\"step\":\"{Step.all[rng.below(3)].name}\""
+    expect client.call("run_all", if seed is none or rng.below(2) == 0 { "" } else { step })
+      == "open"
+    answer = "\{\"id\":{client.last_id},\"result\":"
+    var sent = ""
+    while not sent.contains(answer) {
+      sent += if seed is none { client.wait() } else { client.meddle(edit rng) }
+    }
+
+    expect not client.session.is_busy()
+    lines += sent
+  }
+
+  events = lines.lines().filter(line => line.starts_with(`{"event":`)).map(line => "{line}")
+  (events, client.call("threads", ""), client.session.debugger.script.globals.values)
+}
+
+test "stopping together never changes a race" (seed: u32) {
+  sample = Sample.new(seed)
+  expect race_to_the_end(sample, seed) == race_to_the_end(sample, none)
 }
 
 const endings = `

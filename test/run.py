@@ -3,6 +3,7 @@
 
 The program's path is in PROGRAM, and a free port in PORT.
 """
+import itertools
 import json
 import os
 import socket
@@ -28,19 +29,25 @@ class Client:
         self.socket.sendall(json.dumps({"id": self.last_id, "call": call, **fields}).encode() + b"\n")
         return self.last_id
 
-    def reply(self, call_id):
+    def answer(self, call_id):
         while call_id not in self.replies:
             message = json.loads(self.lines.readline())
             if "event" in message:
                 self.output_count += 1
             else:
                 self.replies[message["id"]] = message
-        message = self.replies.pop(call_id)
+        return self.replies.pop(call_id)
+
+    def reply(self, call_id):
+        message = self.answer(call_id)
         assert "result" in message, message
         return message["result"]
 
     def call(self, call, **fields):
         return self.reply(self.send(call, **fields))
+
+    def refusal(self, call, **fields):
+        return self.answer(self.send(call, **fields))["error"]["code"]
 
     def start(self, function, *args):
         return self.call("start", function=function, args=[str(arg) for arg in args])["thread"]
@@ -141,6 +148,54 @@ def race_total(look_count):
 def inspected_race():
     # In lockstep, each thread overwrites every addition of the other.
     assert [race_total(look_count) for look_count in (0, 25, 500)] == ["100000"] * 3
+
+
+def total_of_race_run_together(is_disturbed):
+    client = Client(RACE.replace("is_open = false", "is_open = true"))
+    threads = [client.start("add", 100_000 + 1000 * index) for index in range(3)]
+    if is_disturbed:
+        client.call("set_breakpoint", line=8, condition="times % 9000 == 0")
+    for round_number in itertools.count():
+        step = {"thread": threads[-1], "step": "over"} if is_disturbed and round_number % 3 == 0 else {}
+        run = client.send("run_all", **step)
+        if is_disturbed and round_number % 2 == 0:
+            client.call("evaluate", expression="total")
+            client.call("pause_all")
+        threads = [status["thread"] for status in client.reply(run)["threads"] if status["state"] == "stopped"]
+        if not threads:
+            break
+    total = client.call("evaluate", expression="total")["value"]
+    client.close()
+    return total
+
+
+def race_run_together():
+    with ThreadPoolExecutor(4) as pool:
+        assert list(pool.map(total_of_race_run_together, [False, True, True, True])) == ["102000"] * 4
+
+
+def largest_group():
+    client = Client(COUNTER)
+    threads = [client.start("spin") for _ in range(32)]
+    for first in range(0, 50_000, 25):
+        for look in [client.send("evaluate", thread=threads[number % 32], expression=f"[{number}]".ljust(1000))
+                     for number in range(first, first + 25)]:
+            handle = client.reply(look)["handle"]
+
+    # These lists nearly fill a line.
+    longest = list(range(1, 75_000))
+    assert client.refusal("run_all", threads=longest) == "unknown_thread"
+    assert client.refusal("run_all", threads=longest + [74_999]) == "bad_request"
+    assert client.call("variables", handle=handle)["total"] == 1
+
+    run = client.send("run_all")
+    assert client.refusal("variables", handle=handle) == "stale_handle"
+    client.call("pause", thread=32)
+    assert [status["reason"] for status in client.reply(run)["threads"]] == ["held"] * 31 + ["pause"]
+
+    runs = [client.send("run_all", threads=[thread]) for thread in threads]
+    assert client.call("pause_all")["threads"] == [client.reply(run)["threads"][0] for run in runs]
+    client.close()
 
 
 def largest_script():
@@ -255,6 +310,8 @@ def main():
         newcomers_beside_busy_sessions()
         many_sessions()
         inspected_race()
+        race_run_together()
+        largest_group()
         largest_script()
         deepest_stack()
         largest_value_and_slowest_statement()
