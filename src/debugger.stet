@@ -31,6 +31,12 @@ pub type Debugger {
 }
   claim every id, each in @threads { each.id == id and id < @next_id }
   claim is_rising(@threads.keys()) and @threads.size <= 32
+  claim every group, _ in @groups { group < @next_group }
+
+  // A run_all call isn't answered while one of its members is running.
+  claim every id: ThreadId, group: GroupId {
+    if @is_running_in(id, group) { @groups.has(group) }
+  }
 
   // Only a turn moves the line, so no call can send a thread to the back of it.
   claim every method except [take_turn] { @last_to_run == old @last_to_run }
@@ -76,6 +82,36 @@ pub spec fn Notice.answers(self, call: CallId) -> Bool {
   }
 }
 
+pub spec fn Debugger.is_running_in(self, id: ThreadId, group: GroupId) -> Bool {
+  @run_of(id) is some(run) and run.caller == :run_all(group)
+}
+
+spec fn Debugger.run_of(self, id: ThreadId) -> Run? {
+  if @threads.get(id) is some(found) and found.state is :running(run) { run } else { none }
+}
+
+// The thread was running in the same group as `run`, and has been held just where it was.
+spec fn Debugger.has_held(self, earlier: Debugger, id: ThreadId, run: Run?) -> Bool {
+  run?.caller is some(:run_all(group)) and @has_held_in(earlier, id, group)
+}
+
+spec fn Debugger.has_held_in(self, earlier: Debugger, id: ThreadId, group: GroupId) -> Bool {
+  earlier.is_running_in(id, group)
+    and @threads.get(id) is some(now)
+    and now.state is :stopped(:held, _)
+    and earlier.threads.get(id) is some(was)
+    and identical(now.stack, was.stack)
+}
+
+// No thread but this one has changed, appeared or ended, except to be held along with it.
+pub spec fn Debugger.only_holds_beside(self, earlier: Debugger, id: ThreadId) -> Bool {
+  every other: ThreadId {
+    other == id
+      or identical(@threads.get(other), earlier.threads.get(other))
+      or @has_held(earlier, other, earlier.run_of(id))
+  }
+}
+
 // No thread but this one has changed, appeared or ended.
 pub spec fn Debugger.differs_only_in(self, earlier: Debugger, id: ThreadId) -> Bool {
   every other: ThreadId {
@@ -103,7 +139,14 @@ pub fn Debugger.load(edit self, source: Str) fails Refusal {
   }
 
   ids = @threads.keys()
-  for id in ids {
+  for at, id in ids {
+    invariant every other: ThreadId {
+      if @threads.has(other) { ids[at..].has(other) }
+    }
+
+    invariant every call: CallId { @answers_owed(call) == (old self).answers_owed(call) }
+    invariant @last_to_run == old @last_to_run
+
     run = @threads[id].current_run()
     @threads[id].kill()
     _ = @report(id, run)
@@ -163,6 +206,10 @@ pub spec fn Debugger.is_running(self, id: ThreadId) -> Bool {
   @threads.get(id) is some(found) and found.state is :running(_)
 }
 
+pub spec fn Debugger.can_resume(self, id: ThreadId) -> Bool {
+  @threads.get(id) is some(found) and found.state is :stopped(reason, _) and reason is not :error
+}
+
 pub fn Debugger.require_stopped(self, id: ThreadId) fails Refusal {
   @require_thread(id)
   @threads[id].require_stopped()
@@ -186,9 +233,28 @@ pub fn Debugger.resume(edit self, id: ThreadId, call: CallId, step: Step? = none
 // open until a notice answers it.
 pub fn Debugger.resume_all(edit self, call: CallId, request: RunAll) -> List<ThreadId>
     fails Refusal {
+  claim if fails { identical(self, old self) }
+  claim if succeeds {
+    every id: ThreadId {
+      if result.has(id) {
+        @is_running_in(id, old @next_group)
+      } else {
+        identical(@threads.get(id), (old @threads).get(id))
+      }
+    }
+  }
+
+  claim if succeeds {
+    every other: CallId {
+      @answers_owed(other) == (old self).answers_owed(other) + if other == call { 1 } else { 0 }
+    }
+  }
+
   members = request.threads else @threads.keys().filter(id => @threads[id].can_resume())
   check_members(members, request.thread)
-  for id in members {
+  for at, id in members {
+    invariant every earlier in members[..at] { @can_resume(earlier) }
+
     @require_thread(id)
     @threads[id].require_resumable()
   }
@@ -196,7 +262,21 @@ pub fn Debugger.resume_all(edit self, call: CallId, request: RunAll) -> List<Thr
   group = @next_group
   @next_group += 1
   @groups[group] = Group { call }
-  for id in members {
+  for at, id in members {
+    invariant every other: ThreadId {
+      if members[..at].has(other) {
+        @is_running_in(other, group)
+      } else {
+        identical(@threads.get(other), (old @threads).get(other))
+      }
+    }
+
+    invariant every other: CallId {
+      @answers_owed(other) == (old self).answers_owed(other) + if other == call { 1 } else { 0 }
+    }
+
+    invariant @threads.keys() == (old @threads).keys()
+
     step = if request.thread == id { request.step } else { none }
     @threads[id].resume(:run_all(group), step)
   }
@@ -204,13 +284,27 @@ pub fn Debugger.resume_all(edit self, call: CallId, request: RunAll) -> List<Thr
   members
 }
 
+spec fn has_no_repeats(ids: [ThreadId]) -> Bool {
+  every later in 0..ids.size {
+    every earlier in 0..later { ids[earlier] != ids[later] }
+  }
+}
+
 fn check_members(members: [ThreadId], stepping: ThreadId?) fails Refusal {
+  claim succeeds
+    == (not members.is_empty()
+      and has_no_repeats(members)
+      and if stepping is some(id) { members.has(id) })
+
   if members.is_empty() {
     fail Refusal { code: :bad_request, message: "there are no threads to run" }
   }
 
   var seen = Set<ThreadId>()
-  for id in members {
+  for at, id in members {
+    invariant has_no_repeats(members[..at])
+    invariant every other: ThreadId { seen.has(other) == members[..at].has(other) }
+
     if not seen.add(id) {
       fail Refusal { code: :bad_request, message: "thread {id} is listed twice" }
     }
@@ -223,7 +317,7 @@ fn check_members(members: [ThreadId], stepping: ThreadId?) fails Refusal {
 
 pub fn Debugger.pause(edit self, id: ThreadId) -> Status fails Refusal {
   claim if fails { identical(self, old self) }
-  claim @differs_only_in(old self, id)
+  claim @only_holds_beside(old self, id)
   claim if (old self).is_stopped(id) or (old self).is_running(id) { succeeds and @is_stopped(id) }
 
   @require_thread(id)
@@ -232,10 +326,36 @@ pub fn Debugger.pause(edit self, id: ThreadId) -> Status fails Refusal {
   @report_stop(id, run)
 }
 
+spec fn Debugger.has_paused(self, earlier: Debugger, id: ThreadId) -> Bool {
+  @threads.get(id) is some(now)
+    and now.state is :stopped(:pause, _)
+    and earlier.threads.get(id) is some(was)
+    and identical(now.stack, was.stack)
+}
+
 pub fn Debugger.pause_all(edit self) {
+  claim every id: ThreadId {
+    if (old self).is_running(id) {
+      @has_paused(old self, id)
+    } else {
+      identical(@threads.get(id), (old @threads).get(id))
+    }
+  }
+
   ids = @threads.keys()
-  for id in ids {
-    run = @threads[id].current_run()
+  for at, id in ids {
+    invariant every other: ThreadId {
+      if (old self).is_running(other) and ids[..at].has(other) {
+        @has_paused(old self, other)
+      } else {
+        identical(@threads.get(other), (old @threads).get(other))
+      }
+    }
+
+    invariant every call: CallId { @answers_owed(call) == (old self).answers_owed(call) }
+    invariant @last_to_run == old @last_to_run
+
+    run = @threads[id].current_run() else continue
     @threads[id].pause()
     _ = @report(id, run)
   }
@@ -243,7 +363,7 @@ pub fn Debugger.pause_all(edit self) {
 
 pub fn Debugger.kill(edit self, id: ThreadId) -> Status fails Refusal {
   claim if fails { identical(self, old self) }
-  claim @differs_only_in(old self, id)
+  claim @only_holds_beside(old self, id)
   claim not @threads.has(id)
 
   @require_thread(id)
@@ -269,10 +389,12 @@ pub fn Debugger.take_turn(edit self) {
     if (old self).is_stopped(id) { identical(@threads.get(id), (old @threads).get(id)) }
   }
 
-  // Each running thread either has this turn, or moves up the line.
+  // Each running thread has this turn, or moves up the line, or is held with the one that had it.
   claim every id: ThreadId {
     if (old self).is_running(id) and id != @last_to_run {
-      @is_running(id) and @place_in_line(id) < (old self).place_in_line(id)
+      (@is_running(id) and @place_in_line(id) < (old self).place_in_line(id))
+        or (@has_held(old self, id, (old self).run_of(@last_to_run))
+          and not @is_running(@last_to_run))
     }
   }
 
@@ -300,8 +422,8 @@ pub fn Debugger.take_turn(edit self) {
   for text in take printed { @notices.push(:output(id, text)) }
   if not is_running { _ = @report_stop(id, run) }
 
-  // A turn touches no other thread. Saying so keeps the search for the claims above short.
-  prove @differs_only_in(old self, id)
+  // A turn moves no other thread. Saying so keeps the search for the claims above short.
+  prove @only_holds_beside(old self, id)
 }
 
 fn Debugger.next_to_run(self) -> ThreadId? {
@@ -338,6 +460,30 @@ fn Debugger.next_to_run(self) -> ThreadId? {
 // Reports a thread that has stopped or ended on its own, and not along with all the others. A
 // member stops its whole group, unless it has ended and wasn't taking the step.
 fn Debugger.report_stop(edit self, id: ThreadId, run: Run?) -> Status {
+  proved require not @is_running(id)
+  claim every call: CallId {
+    @answers_owed(call)
+      == (old self).answers_owed(call) + if run?.caller == :run(call) { 1 } else { 0 }
+  }
+
+  claim every other: ThreadId {
+    if other == id {
+      if (old @threads)[id].has_ended() {
+        not @threads.has(id)
+      } else {
+        identical(@threads.get(id), (old @threads).get(id))
+      }
+    } else if run is some(Run { caller: :run_all(group), step, .. })
+        and (step is not none or (old self).is_stopped(id))
+        and (old self).is_running_in(other, group) {
+      @has_held_in(old self, other, group)
+    } else {
+      identical(@threads.get(other), (old @threads).get(other))
+    }
+  }
+
+  claim every other: ThreadId { @place_in_line(other) <= (old self).place_in_line(other) }
+
   if run is some(Run { caller: :run_all(group), step, .. }) {
     if step is not none or not @threads[id].has_ended() { @hold_members(group, id) }
   }
@@ -346,11 +492,33 @@ fn Debugger.report_stop(edit self, id: ThreadId, run: Run?) -> Status {
 }
 
 fn Debugger.hold_members(edit self, group: GroupId, cause: ThreadId) {
+  claim every id: ThreadId {
+    if (old self).is_running_in(id, group) {
+      @has_held_in(old self, id, group)
+    } else {
+      identical(@threads.get(id), (old @threads).get(id))
+    }
+  }
+
+  claim @threads.keys() == (old @threads).keys() and @groups.keys() == (old @groups).keys()
+
   @groups[group].cause = cause
-  for _, edit member in @threads {
-    if not member.is_running_in(group) { continue }
-    member.hold()
-    @groups[group].statuses.push(member.status())
+  ids = @threads.keys()
+  for at, id in ids {
+    invariant every other: ThreadId {
+      if (old self).is_running_in(other, group) and ids[..at].has(other) {
+        @has_held_in(old self, other, group)
+      } else {
+        identical(@threads.get(other), (old @threads).get(other))
+      }
+    }
+
+    invariant @threads.keys() == ids and @groups.keys() == (old @groups).keys()
+    invariant every call: CallId { @answers_owed(call) == (old self).answers_owed(call) }
+
+    if not @threads[id].is_running_in(group) { continue }
+    @threads[id].hold()
+    @groups[group].statuses.push(@threads[id].status())
   }
 }
 
@@ -363,6 +531,12 @@ fn Debugger.report(edit self, id: ThreadId, run: Run?) -> Status {
   }
 
   claim @differs_only_in(old self, id)
+  claim if (old @threads)[id].has_ended() {
+    not @threads.has(id)
+  } else {
+    identical(@threads, old @threads)
+  }
+
   claim every other: ThreadId { @place_in_line(other) <= (old self).place_in_line(other) }
 
   status = @threads[id].status()

@@ -32,8 +32,8 @@ pub type Thread {
   claim if @state is :running(run) and run.step is not none { @stack.depth() >= run.start_depth }
 
   // Stepping over a call never stops inside it, unless a breakpoint, an error or a pause
-  // intervenes.
-  claim every method {
+  // intervenes. Debugger's claims say the same of a thread that's held.
+  claim every method except [hold] {
     if old @state is :running(run) and run.step == :over and @state is :stopped(reason, _) {
       @stack.depth() <= run.start_depth or reason is :breakpoint | :error | :pause
     }
