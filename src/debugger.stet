@@ -6,7 +6,7 @@ import ./group { Group, GroupId, Outcome }
 import ./protocol { CallId, RunAll }
 import ./refusal { Refusal }
 import ./stepping { Step }
-import ./thread { Run, Status, Thread, ThreadId }
+import ./thread { Reason, Run, Status, Thread, ThreadId }
 import ./value { Value }
 
 const max_source_size = 64 << 10
@@ -36,6 +36,43 @@ pub type Debugger {
   // A run_all call isn't answered while one of its members is running.
   claim every id: ThreadId, group: GroupId {
     if @is_running_in(id, group) { @groups.has(group) }
+  }
+
+  // Nor is it left open once none of them is. The helpers that are left out of this and the next
+  // two claims are called partway through a stop.
+  claim every method except [report_stop, hold_members, report, report_member] {
+    if (old self).has_no_idle_group() { @has_no_idle_group() }
+  }
+
+  // Once one member stops, none of the others is running.
+  claim every method except [report_stop, hold_members, report, report_member] {
+    every id: ThreadId, other: ThreadId, group: GroupId {
+      if (old self).is_running_in(id, group) and @is_stopped(id) {
+        not @is_running_in(other, group)
+      }
+    }
+  }
+
+  // A step over is held only for another member's breakpoint, error or pause.
+  claim every method except [report_stop, hold_members, report, report_member] {
+    every id: ThreadId {
+      if (old self).run_of(id) is some(run) and run.step == :over and @reason_of(id) == :held {
+        any other: ThreadId {
+          (old self).run_of(other)?.caller == run.caller
+            and @reason_of(other) is some(:breakpoint | :error | :pause)
+        }
+      }
+    }
+  }
+
+  // At most one member of a group takes a step.
+  claim every id: ThreadId, other: ThreadId, group: GroupId {
+    if @is_stepping_in(id, group) and @is_stepping_in(other, group) { id == other }
+  }
+
+  // Only a run or a run_all call starts a thread running, and its run never changes.
+  claim every method except [resume, resume_all] {
+    every id: ThreadId { @run_of(id) is none or @run_of(id) == (old self).run_of(id) }
   }
 
   // Only a turn moves the line, so no call can send a thread to the back of it.
@@ -88,6 +125,22 @@ pub spec fn Debugger.is_running_in(self, id: ThreadId, group: GroupId) -> Bool {
 
 spec fn Debugger.run_of(self, id: ThreadId) -> Run? {
   if @threads.get(id) is some(found) and found.state is :running(run) { run } else { none }
+}
+
+spec fn Debugger.reason_of(self, id: ThreadId) -> Reason? {
+  if @threads.get(id) is some(found) and found.state is :stopped(reason, _) { reason } else { none }
+}
+
+spec fn Debugger.is_stepping_in(self, id: ThreadId, group: GroupId) -> Bool {
+  @run_of(id) is some(run) and run.caller == :run_all(group) and run.step is not none
+}
+
+pub spec fn Debugger.has_no_idle_group(self) -> Bool {
+  every group: GroupId {
+    if @groups.has(group) {
+      any id: ThreadId { @is_running_in(id, group) }
+    }
+  }
 }
 
 // The thread was running in the same group as `run`, and has been held just where it was.
@@ -146,6 +199,7 @@ pub fn Debugger.load(edit self, source: Str) fails Refusal {
 
     invariant every call: CallId { @answers_owed(call) == (old self).answers_owed(call) }
     invariant @last_to_run == old @last_to_run
+    invariant if (old self).has_no_idle_group() { @has_no_idle_group() }
 
     run = @threads[id].current_run()
     @threads[id].kill()
@@ -266,6 +320,7 @@ pub fn Debugger.resume_all(edit self, call: CallId, request: RunAll) -> List<Thr
     invariant every other: ThreadId {
       if members[..at].has(other) {
         @is_running_in(other, group)
+          and @run_of(other)?.step == if request.thread == other { request.step } else { none }
       } else {
         identical(@threads.get(other), (old @threads).get(other))
       }
@@ -281,6 +336,7 @@ pub fn Debugger.resume_all(edit self, call: CallId, request: RunAll) -> List<Thr
     @threads[id].resume(:run_all(group), step)
   }
 
+  prove @is_running_in(members[0], group)
   members
 }
 
@@ -354,6 +410,7 @@ pub fn Debugger.pause_all(edit self) {
 
     invariant every call: CallId { @answers_owed(call) == (old self).answers_owed(call) }
     invariant @last_to_run == old @last_to_run
+    invariant if (old self).has_no_idle_group() { @has_no_idle_group() }
 
     run = @threads[id].current_run() else continue
     @threads[id].pause()
@@ -457,6 +514,18 @@ fn Debugger.next_to_run(self) -> ThreadId? {
   first
 }
 
+// No group has appeared, and that of `run` is gone unless it has a member running.
+spec fn Debugger.keeps_no_idle_group(self, earlier: Debugger, run: Run?) -> Bool {
+  every group: GroupId {
+    if @groups.has(group) {
+      earlier.groups.has(group)
+        and if run?.caller == :run_all(group) {
+          any id: ThreadId { @is_running_in(id, group) }
+        }
+    }
+  }
+}
+
 // Reports a thread that has stopped or ended on its own, and not along with all the others. A
 // member stops its whole group, unless it has ended and wasn't taking the step.
 fn Debugger.report_stop(edit self, id: ThreadId, run: Run?) -> Status {
@@ -483,6 +552,7 @@ fn Debugger.report_stop(edit self, id: ThreadId, run: Run?) -> Status {
   }
 
   claim every other: ThreadId { @place_in_line(other) <= (old self).place_in_line(other) }
+  claim @keeps_no_idle_group(old self, run)
 
   if run is some(Run { caller: :run_all(group), step, .. }) {
     if step is not none or not @threads[id].has_ended() { @hold_members(group, id) }
@@ -538,6 +608,7 @@ fn Debugger.report(edit self, id: ThreadId, run: Run?) -> Status {
   }
 
   claim every other: ThreadId { @place_in_line(other) <= (old self).place_in_line(other) }
+  claim @keeps_no_idle_group(old self, run)
 
   status = @threads[id].status()
   match run?.caller {

@@ -17,6 +17,9 @@ pub type Session {
   // Nothing that the client has to be told is left behind in the debugger.
   claim @debugger.notices.is_empty()
 
+  // A run_all call is open only while one of its members is running.
+  claim @debugger.has_no_idle_group()
+
   // Only a stopped thread has handles, so they're all gone once it resumes.
   claim every _, target in @handles.targets { @debugger.is_stopped(target.thread) }
 
@@ -88,6 +91,7 @@ pub fn Session.take_outgoing(edit self) -> Text {
 
 fn pass_on_notices(edit debugger: Debugger, edit outgoing: List<Message>) {
   claim debugger.notices.is_empty() and identical(debugger.threads, old debugger.threads)
+  claim identical(debugger.groups, old debugger.groups)
   claim if (old debugger.notices).is_empty() {
     identical(debugger, old debugger) and identical(outgoing, old outgoing)
   }

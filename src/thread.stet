@@ -106,6 +106,12 @@ pub fn Thread.advance(
   // Only a client pauses a thread.
   claim @state is not :stopped(:pause, _)
 
+  // And it stops for a step only if it was taking one.
+  claim if @state is :stopped(reason, _) {
+    reason is :breakpoint | :error
+      or (reason is :step and old @state is :running(run) and run.step is not none)
+  }
+
   // Each arrival at a statement stops at a breakpoint just when that line's verdict says so.
   claim (@state is :stopped(:breakpoint, _))
     == (last CallStack.advance returned :arrived(:statement)
