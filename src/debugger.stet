@@ -75,6 +75,9 @@ pub type Debugger {
     every id: ThreadId { @run_of(id) is none or @run_of(id) == (old self).run_of(id) }
   }
 
+  // Stopping and resuming change no global, and no thread's calls or locals.
+  claim every method except [load, take_turn] { @has_same_values(old self) }
+
   // Only a turn moves the line, so no call can send a thread to the back of it.
   claim every method except [take_turn] { @last_to_run == old @last_to_run }
 
@@ -162,6 +165,14 @@ pub spec fn Debugger.only_holds_beside(self, earlier: Debugger, id: ThreadId) ->
     other == id
       or identical(@threads.get(other), earlier.threads.get(other))
       or @has_held(earlier, other, earlier.run_of(id))
+  }
+}
+
+spec fn Debugger.has_same_values(self, earlier: Debugger) -> Bool {
+  identical(@script, earlier.script) and every id: ThreadId {
+    if @threads.get(id) is some(now) and earlier.threads.get(id) is some(was) {
+      identical(now.stack, was.stack)
+    }
   }
 }
 
@@ -283,19 +294,44 @@ pub fn Debugger.resume(edit self, id: ThreadId, call: CallId, step: Step? = none
   @threads[id].resume(:run(call), step)
 }
 
+spec fn Debugger.is_member(self, id: ThreadId, request: RunAll) -> Bool {
+  if request.threads is some(listed) { listed.has(id) } else { @can_resume(id) }
+}
+
+pub spec fn Debugger.allows(self, request: RunAll) -> Bool {
+  (any id: ThreadId { @is_member(id, request) })
+    and (every id: ThreadId {
+      if @is_member(id, request) { @can_resume(id) }
+    })
+    and (if request.threads is some(listed) { has_no_repeats(listed) })
+    and if request.thread is some(id) { @is_member(id, request) }
+}
+
+// The members run as a new group, with only the step that was asked for. No other thread has
+// changed.
+pub spec fn Debugger.has_resumed(self, earlier: Debugger, request: RunAll) -> Bool {
+  every id: ThreadId {
+    if earlier.is_member(id, request) {
+      @run_of(id) is some(run)
+        and run.caller == :run_all(earlier.next_group)
+        and run.step == (if request.thread == id { request.step } else { none })
+        and earlier.threads.get(id) is some(was)
+        and run.start_depth == was.stack.frames.size
+    } else {
+      identical(@threads.get(id), earlier.threads.get(id))
+    }
+  }
+}
+
 // Resumes the listed threads, or else all that can go on, and returns their ids. The call stays
 // open until a notice answers it.
 pub fn Debugger.resume_all(edit self, call: CallId, request: RunAll) -> List<ThreadId>
     fails Refusal {
   claim if fails { identical(self, old self) }
+  claim succeeds == (old self).allows(request)
+  claim if succeeds { @has_resumed(old self, request) }
   claim if succeeds {
-    every id: ThreadId {
-      if result.has(id) {
-        @is_running_in(id, old @next_group)
-      } else {
-        identical(@threads.get(id), (old @threads).get(id))
-      }
-    }
+    every id: ThreadId { result.has(id) == (old self).is_member(id, request) }
   }
 
   claim if succeeds {
@@ -305,6 +341,9 @@ pub fn Debugger.resume_all(edit self, call: CallId, request: RunAll) -> List<Thr
   }
 
   members = request.threads else @threads.keys().filter(id => @threads[id].can_resume())
+  prove every id: ThreadId { members.has(id) == @is_member(id, request) }
+  prove if request.threads is none { has_no_repeats(members) }
+  prove if not members.is_empty() { @is_member(members[0], request) }
   check_members(members, request.thread)
   for at, id in members {
     invariant every earlier in members[..at] { @can_resume(earlier) }
@@ -320,7 +359,8 @@ pub fn Debugger.resume_all(edit self, call: CallId, request: RunAll) -> List<Thr
     invariant every other: ThreadId {
       if members[..at].has(other) {
         @is_running_in(other, group)
-          and @run_of(other)?.step == if request.thread == other { request.step } else { none }
+          and @run_of(other)?.step == (if request.thread == other { request.step } else { none })
+          and @run_of(other)?.start_depth == (old @threads).get(other)?.stack.frames.size
       } else {
         identical(@threads.get(other), (old @threads).get(other))
       }
@@ -331,6 +371,7 @@ pub fn Debugger.resume_all(edit self, call: CallId, request: RunAll) -> List<Thr
     }
 
     invariant @threads.keys() == (old @threads).keys()
+    invariant @has_same_values(old self)
 
     step = if request.thread == id { request.step } else { none }
     @threads[id].resume(:run_all(group), step)

@@ -132,6 +132,16 @@ fn Session.perform(edit self, id: CallId, call: Call) -> RawJson? fails Refusal 
       }
   }
 
+  // A run_all is accepted just when its members can all go on, and resumes just those.
+  claim if call is :run_all(request) {
+    succeeds == (old @debugger).allows(request)
+      and if succeeds { @debugger.has_resumed(old @debugger, request) }
+  }
+
+  claim if call is :pause_all {
+    succeeds and every thread: ThreadId { not @debugger.is_running(thread) }
+  }
+
   // A running thread can always be paused.
   claim if call is :pause(pause) and (old @debugger).is_running(pause.thread) {
     succeeds and @debugger.is_stopped(pause.thread)

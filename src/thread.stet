@@ -164,6 +164,29 @@ fn state_on_arrival(
   :running(run)
 }
 
+// This is here for its claim: steps and breakpoints have no say in what a thread's turn computes.
+pub fn ignores_steps_and_breakpoints(
+  take free: Thread,
+  take watched: Thread,
+  functions: Functions,
+  breakpoints: Breakpoints,
+  globals: Globals,
+) -> ProofOnly<Bool> {
+  proved require identical(free.stack, watched.stack)
+  claim result
+
+  var a = free, a_globals = globals, a_printed = List<Text>()
+  var b = watched, b_globals = globals, b_printed = List<Text>()
+  a.advance(functions, Breakpoints.new(), edit a_globals, edit a_printed)
+  b.advance(functions, breakpoints, edit b_globals, edit b_printed)
+  spec is_over =
+    a.state is :finished(_) | :stopped(:error, _) or b.state is :finished(_) | :stopped(:error, _)
+  proof_only(
+    identical((a.stack, a_globals, a_printed), (b.stack, b_globals, b_printed))
+      and if is_over { identical(a.state, b.state) },
+  )
+}
+
 pub type Phase = running | stopped | finished | killed
 
 // What the client is told about a thread.
