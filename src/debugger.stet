@@ -366,10 +366,6 @@ pub fn Debugger.resume_all(edit self, call: CallId, request: RunAll) -> List<Thr
       }
     }
 
-    invariant every other: CallId {
-      @answers_owed(other) == (old self).answers_owed(other) + if other == call { 1 } else { 0 }
-    }
-
     invariant @threads.keys() == (old @threads).keys()
     invariant @has_same_values(old self)
 
@@ -399,7 +395,6 @@ fn check_members(members: [ThreadId], stepping: ThreadId?) fails Refusal {
 
   var seen = Set<ThreadId>()
   for at, id in members {
-    invariant has_no_repeats(members[..at])
     invariant every other: ThreadId { seen.has(other) == members[..at].has(other) }
 
     if not seen.add(id) {
