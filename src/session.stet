@@ -180,6 +180,7 @@ fn Session.perform(edit self, id: CallId, call: Call) -> RawJson? fails Refusal 
     }
     :run_all(run) => {
       @handles.release(@debugger.resume_all(id, run))
+      prove every _, target in @handles.targets { @debugger.is_stopped(target.thread) }
       none
     }
     :pause(pause) => json.encode_raw(@debugger.pause(pause.thread))
@@ -204,6 +205,8 @@ fn Session.perform(edit self, id: CallId, call: Call) -> RawJson? fails Refusal 
     })
   }
 
+  // Saying this before the notices are passed on keeps the search for Session's claims short.
+  prove every _, target in @handles.targets { @debugger.is_stopped(target.thread) }
   pass_on_notices(edit @debugger, edit @outgoing)
   reply
 }
