@@ -268,3 +268,13 @@ test "nor is the stepping member the cause if pause_all stops it" {
   expect client.run_all("\"thread\":{each(1, 2)},\"step\":\"out\"") == []
   expect briefs(client.send("pause_all", ""))[0] == "1 pause spin 15, 2 pause spin 15"
 }
+
+test "turns carry on after the thread that moved last, even if that wasn't a member" {
+  var client = started(["add(1)", "add(1)", "spin()"])
+  is_third_running = each(false, true)
+  if is_third_running { _ = client.open("run", `"thread":3`) }
+  step = `"threads":[1,2],"thread":1,"step":"into"`
+  expect client.run_all(step) == ["cause 1: 1 step add 3, 2 held add 2"]
+  expect client.run_all(step)
+    == ["cause 1: 1 step add 4, 2 held add {if is_third_running { 2 } else { 3 }}"]
+}
