@@ -174,15 +174,28 @@ connection with its calls unanswered, and no proof rules those out.
 - A `run` of a stopped thread that hasn't failed is accepted, and begins the step that it asked for.
 - A `pause` of a running thread is accepted, and stops it.
 - A step over never stops deeper in the stack than it began, except for a breakpoint, an error or a
-  pause. It never runs on once the call that it began in has returned.
+  pause, which may be another member's. It never runs on once the call that it began in has returned.
 - A thread that arrives at a statement stops for a breakpoint just when that line has one, and its
   condition is absent, true or broken. Which line a thread is on, which lines your calls leave with
   breakpoints, and what a condition evaluates to, are only tested.
 
+**Running together.** Proved:
+
+- A `run_all` that has been read is accepted just when it has members, each is listed once and can go
+  on, and any `thread` is one of them. It resumes just those, and only `thread` takes the step.
+- Once one member stops, no member is running, and only a `run` or a `run_all` makes one run again.
+- A `run_all` is open for just as long as one of its members is running.
+- `pause_all` stops every running thread with the reason `pause`, and leaves the others as they were.
+- Stopping and resuming change no global, no thread's calls or locals, and not which thread moved
+  last. Steps and breakpoints have no say in what a thread's turn computes or prints.
+
+That a whole race then comes out the same is only tested. So are the `finished` events, a result's
+`cause` and `threads`, the order of replies, and which error a refused call gets.
+
 **Handles.** Proved:
 
-- Only a stopped thread has handles, so a `run` that's accepted leaves its thread with none. A handle
-  that's gone never comes back, and `variables` refuses it.
+- Only a stopped thread has handles, so a `run` or a `run_all` that's accepted leaves the threads that
+  it resumes with none. A handle that's gone never comes back, and `variables` refuses it.
 - A handle is kept, with the same meaning, for as long as its thread stays stopped. Other threads'
   turns don't change that thread's calls or locals. What `variables` shows for it is only tested.
 
@@ -200,7 +213,8 @@ later call, as "The language" describes. It's only tested that the lines read to
 **Replies.** Proved:
 
 - Each line with an id goes to the session once, and earns exactly one reply with that id. Only a
-  `run` that's accepted waits for its reply, which it gets as its thread stops running.
+  `run` or a `run_all` that's accepted waits for its reply, which it gets as the last of its threads
+  stops running.
 - Each reply is sent once, and before the server next waits for input, unless the connection ends
   first. Finding a line's id, what a reply says, and reading and writing JSON, are only tested.
 
@@ -208,8 +222,9 @@ later call, as "The language" describes. It's only tested that the lines read to
 
 - Every turn ends, whatever the script does. That rests on each function and loop beginning with a
   statement, which is checked at run time, on every `load`. How long a turn takes isn't proved.
-- In each turn, a running thread either moves, or gets nearer the front of a line of at most 32. So
-  with no new thread started, it moves at least once in any 32 turns.
+- In each turn, a running thread moves, or gets nearer the front of a line of at most 32, or is held
+  because of the member that moved. So with no new thread started, one that stays running moves at
+  least once in any 32 turns.
 - While a thread is running, the server alternates between looking for calls, for which it asks to
   wait at most 1 ms, and taking from 1 to 10,000 turns.
 
@@ -221,11 +236,11 @@ is measured, and how much memory that takes, are only tested.
 
 - What scripts compute, the lines and variables that are shown, and just where steps and conditional
   breakpoints stop. Random scripts are compared with a separate plain interpreter, alone and as three
-  racing threads that are stepped, paused, killed and inspected through handles. They use every type
-  of value, but of the operators only `+`, `-`, `%`, `<`, `==`, `and` and `or`. The others, calls with
-  several arguments, and the wording of errors have example tests.
+  or more racing threads that are run singly and together, stepped, paused, killed and inspected
+  through handles. They use every type of value, but of the operators only `+`, `-`, `%`, `<`, `==`,
+  `and` and `or`. The others, calls with several arguments, and the wording of errors have example tests.
 - That racing threads give the same output whether or not they have conditions that stay false.
 - The JSON, the other limits, the timeouts, and that a session is served while others loop forever or
   stop reading. test/run.py drives the built server with many threads and sessions, with a race under
-  heavy inspection, with the largest script, stack and value, and with a session whose threads,
-  breakpoints and handles are all at their limits.
+  heavy inspection, with one that's stopped together again and again, with the largest script, stack,
+  value and `run_all`, and with a session whose threads, breakpoints and handles are all at their limits.
