@@ -2,7 +2,12 @@
 
 ## Open questions about the spec
 
-None.
+- How long may an `evaluate`'s calls run? The ticket gives no limit, but rules 4 and 6 need one, since
+  a function may never return and there's no thread to kill. They get 10,000,000 units of work between
+  them, and then the reply is `over_limit`, even if they would have returned later.
+- Should a call in an `evaluate` see what an earlier one in the same expression assigned? Rule 10 says
+  that each gives what a thread started then would, so it doesn't: `[next_id(), next_id()]` gives one
+  id twice, where a script would get two.
 
 ## Rules that must always hold
 
@@ -23,6 +28,8 @@ None.
    between, and however long I wait or inspect.
 8. Once one member of a `run_all` stops, no member moves until I resume it.
 9. Every `run_all` is answered exactly once, and by then none of its members is running.
+10. A value that `evaluate` gives for a call is the one that a thread would return, if it were started
+    then on that function with those arguments, and run alone.
 
 ## Other rules
 
@@ -57,3 +64,7 @@ None.
 - A session that would take the process past `STET_MEMORY` is reset with no message.
 - The handle of an evaluated expression shows that expression's current value. While another thread's
   change makes it fail, or give something with no parts, the handle is refused with `value_gone`.
+  Its calls are made again for each `variables`, and passing the limit on work counts as failing.
+- A function that `evaluate` calls may assign to globals and print. By rule 3, only that call sees what
+  it assigns, and what it prints is dropped.
+- Whether an `evaluate` passes the limit on work doesn't depend on the clock, or on earlier calls.
