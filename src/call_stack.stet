@@ -4,6 +4,7 @@ import ./evaluation { Operands }
 import ./globals { Globals }
 import ./operators { truth_of, with_part }
 import ./value { ScriptError, Value }
+import ./work { Meter }
 
 const max_call_depth = 1000
 const max_total_size = 200_000
@@ -63,11 +64,12 @@ pub fn CallStack.top(self) -> edit Frame { @frames[@frames.size - 1] }
 
 // Runs to the next place where the thread could stop. That's never far, since every loop and every
 // function begins with a statement. After a failure, the frames show where it happened.
-pub fn CallStack.advance(
+pub fn CallStack.advance<M: Meter>(
   edit self,
   functions: Functions,
   edit globals: Globals,
   edit printed: List<Text>,
+  edit meter: M,
 ) -> Progress fails ScriptError {
   claim terminates
 
@@ -81,7 +83,7 @@ pub fn CallStack.advance(
     decreases if @top().is_at_statement() { 0 } else { 1 }
 
     {
-      match @top().run(edit globals, edit printed) {
+      match @top().run(edit globals, edit printed, edit meter) {
         :statement => return :arrived(:statement)
         :call(name, arguments) => @enter(functions[name], arguments)
         :leave(returned) => {
@@ -117,7 +119,12 @@ spec fn Frame.is_at_statement(self) -> Bool { @function.code.get(@next) is some(
 // Why a frame can't go on by itself.
 type Handover = statement | call(Text, List<Value>) | leave(Value)
 
-fn Frame.run(edit self, edit globals: Globals, edit printed: List<Text>) -> Handover {
+fn Frame.run<M: Meter>(
+  edit self,
+  edit globals: Globals,
+  edit printed: List<Text>,
+  edit meter: M,
+) -> Handover {
   claim terminates
   claim if (old self).is_at_statement() and succeeds { result is :statement }
   claim if succeeds and result is :statement { @operands.values.is_empty() }
@@ -132,6 +139,7 @@ fn Frame.run(edit self, edit globals: Globals, edit printed: List<Text>) -> Hand
     decreases if @is_at_statement() { 0 } else { 1 + max(function.code.size - @next, 0) }
 
     instruction = function.code[@next]
+    meter.count(instruction, @operands.values, @locals, globals.values)
     @next += 1
     match instruction {
       :compute(operation) => @next += @operands.apply(operation, @locals, globals.values)

@@ -1,4 +1,5 @@
 import ./compiler { compile }
+import ./work { Unmetered }
 
 // Runs a script's main. Each place where it could stop is listed as its line, after a dot for each
 // caller, and with a ^ if a call has just returned there.
@@ -6,9 +7,14 @@ data Trace { places: List<Text> = [], printed: List<Text> = [], ending: Text = "
 
 fn trace_of(source: Str) -> Trace {
   var script = compile(source), trace = Trace {}
-  var stack = CallStack.new(script.functions["main"], [])
+  var stack = CallStack.new(script.functions["main"], []), meter = Unmetered {}
   while trace.ending.is_empty() {
-    progress = stack.advance(script.functions, edit script.globals, edit trace.printed) catch e {
+    progress = stack.advance(
+      script.functions,
+      edit script.globals,
+      edit trace.printed,
+      edit meter,
+    ) catch e {
       trace.ending = "line {stack.top().line}: {e.message}"
       break
     }
@@ -97,11 +103,16 @@ test "a failure, or a limit that's passed, is reported at its line" {
 test "a statement that fails halfway leaves its thread within the limit on size" {
   var script =
     compile("let g = \"{"x".repeat(9000)}\"\nfn main() \{\nprint [{"g + g, ".repeat(240)}1 / 0]\n}")
-  var stack = CallStack.new(script.functions["main"], []), printed = List<Text>()
-  _ = stack.advance(script.functions, edit script.globals, edit printed)
-  expect stack.advance(script.functions, edit script.globals, edit printed) fails ScriptError {
-    message: "division by zero",
-  }
+  var stack = CallStack.new(script.functions["main"], [])
+  var meter = Unmetered {}
+  var printed = List<Text>()
+  _ = stack.advance(script.functions, edit script.globals, edit printed, edit meter)
+  expect stack.advance(
+    script.functions,
+    edit script.globals,
+    edit printed,
+    edit meter,
+  ) fails ScriptError { message: "division by zero" }
 
   expect stack.top().total_size() <= 200_000
 }

@@ -9,6 +9,7 @@ import ./protocol { CallId }
 import ./refusal { Refusal }
 import ./stepping { Step }
 import ./value { Value }
+import ./work { Unmetered }
 
 pub type ThreadId = Int
 
@@ -119,7 +120,8 @@ pub fn Thread.advance(
 
   :running(run) = copy @state else panic("only a running thread takes a turn")
 
-  progress = @stack.advance(functions, edit globals, edit printed) catch e {
+  var meter = Unmetered {}
+  progress = @stack.advance(functions, edit globals, edit printed, edit meter) catch e {
     @state = :stopped(:error, e.message)
     return
   }
