@@ -68,3 +68,10 @@ pub fn Function.argument_mismatch(self, argument_count: Size) -> Text? {
   if argument_count == @parameter_count { return none }
   "{@name} takes {@parameter_count.with_noun("argument", "arguments")}"
 }
+
+// Says what's wrong with an instruction, if it's a call that no function can take.
+pub fn call_mistake(instruction: Instruction, functions: Functions) -> Text? {
+  :call(name, argument_count) = instruction else return none
+  callee = functions.get(name) else return "unknown function {name}"
+  callee.argument_mismatch(argument_count)
+}

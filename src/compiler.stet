@@ -1,5 +1,5 @@
 // Compiles a script: its globals, its functions and their statements.
-import ./code { Function, Functions, Instruction, Local }
+import ./code { Function, Functions, Instruction, Local, call_mistake }
 import ./evaluation { evaluate }
 import ./expressions { Emitter }
 import ./globals { Globals }
@@ -41,11 +41,7 @@ fn check_calls(caller: Function, functions: Functions) {
   var line = caller.line
   for instruction in caller.code {
     if instruction is :statement(statement_line, _) { line = statement_line }
-    :call(name, argument_count) = instruction else continue
-    callee = functions.get(name) else fail CompileError { line, message: "unknown function {name}" }
-    if callee.argument_mismatch(argument_count) is some(message) {
-      fail CompileError { line, message }
-    }
+    if call_mistake(instruction, functions) is some(message) { fail CompileError { line, message } }
   }
 }
 

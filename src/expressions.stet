@@ -174,7 +174,19 @@ fn Emitter.record(edit self) {
 pub fn compile_pure(source: Str, take scope: Scope) -> List<Operation> fails CompileError {
   var emitter = Emitter { tokens: Tokens.new(source), scope }
   operations = emitter.pure_expression()
-  emitter.tokens.skip_line_ends()
-  if emitter.tokens.peek() is not :end { fail emitter.tokens.error("expected only one expression") }
+  emitter.expect_end()
   operations
+}
+
+// The same for an expression that may call functions. The caller has to check that they exist.
+pub fn compile_with_calls(source: Str, take scope: Scope) -> List<Instruction> fails CompileError {
+  var emitter = Emitter { tokens: Tokens.new(source), scope }
+  emitter.expression()
+  emitter.expect_end()
+  take emitter.code
+}
+
+fn Emitter.expect_end(edit self) {
+  @tokens.skip_line_ends()
+  if @tokens.peek() is not :end { fail @tokens.error("expected only one expression") }
 }

@@ -3,10 +3,10 @@ import json { Json }
 import ./call_stack { Frame }
 import ./debugger { Debugger }
 import ./handles { Handle, Handles, Origin, Target }
+import ./query { evaluate_query }
 import ./refusal { Refusal }
 import ./thread { ThreadId }
 import ./value { Key, Value }
-import ./watch { evaluate_once }
 
 pub data FrameView { frame: Int, function: Text, line: Int, locals: Handle }
 pub data StackView { frames: List<FrameView>, globals: Handle }
@@ -92,13 +92,13 @@ pub fn evaluate_in_frame(
 
 // This works while every thread is running. It gives no handle, as no thread would release it.
 pub fn evaluate_globally(debugger: Debugger, source: Str) -> ValueView fails Refusal {
-  view_of(source, evaluate_once(source, [], [], debugger.script.globals))
+  view_of(source, evaluate_query(source, [], [], debugger.script))
 }
 
 fn value_in_frame(debugger: Debugger, id: ThreadId, number: Int, source: Str) -> Value {
   frame = frame_of(debugger, id, number)
   names = frame.function.local_names(frame.line)
-  evaluate_once(source, names, frame.locals, debugger.script.globals)
+  evaluate_query(source, names, frame.locals, debugger.script)
 }
 
 fn view_of(name: Str, shown: Value) -> ValueView {

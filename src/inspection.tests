@@ -127,11 +127,11 @@ test "globals can be evaluated while a thread runs" {
     == `{"name":"queue[0]","type":"list","value":"[1]","count":1}`
 }
 
-test "an expression can't assign or call, and its failure doesn't touch the thread" {
+test "an expression can't assign, and its calls and its failure don't touch the thread" {
   var client = in_ship()
   (fields, expected) = each(
     (`"thread":1,"expression":"id = 1"`, "compile_error"),
-    (`"thread":1,"expression":"drain()"`, "compile_error"),
+    (`"thread":1,"expression":"drain()"`, `{"name":"drain()","type":"nil","value":"nil"}`),
     (`"thread":1,"expression":"order"`, "compile_error"),
     (`"thread":1,"expression":"id / 0"`, "evaluation_error"),
     (`"thread":1,"frame":2,"expression":"1"`, "unknown_frame"),

@@ -1,4 +1,5 @@
-// An expression that the client sent. It can read a script's variables, but can't change them.
+// A condition or an argument that the client sent. It can read a script's variables, but can't
+// change them or call its functions.
 import ./code { Operation, Scope }
 import ./evaluation { evaluate }
 import ./expressions { compile_pure }
@@ -8,11 +9,15 @@ import ./value { ScriptError, Value }
 
 pub type Watch { operations: List<Operation> }
 
-pub fn Watch.new(source: Str, local_names: [Text], globals: Globals) -> Watch fails Refusal {
+pub fn scope_of(local_names: [Text], globals: Globals) -> Scope {
   var scope: Scope = Map()
   for slot, name in globals.names { scope[name] = :global(slot) }
   for slot, name in local_names { scope[name] = :local(slot) }
-  operations = compile_pure(source, scope) catch e {
+  scope
+}
+
+pub fn Watch.new(source: Str, local_names: [Text], globals: Globals) -> Watch fails Refusal {
+  operations = compile_pure(source, scope_of(local_names, globals)) catch e {
     fail Refusal { code: :compile_error, message: e.message }
   }
 

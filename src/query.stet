@@ -1,0 +1,68 @@
+// The expression of an `evaluate`. Unlike a watch, it may call the script's functions.
+import ./call_stack { CallStack }
+import ./code { Instruction, call_mistake }
+import ./compiler { Script }
+import ./evaluation { Operands }
+import ./expressions { compile_with_calls }
+import ./refusal { Refusal }
+import ./value { ScriptError, Value }
+import ./watch { scope_of }
+import ./work { Work }
+
+// For all of a query's calls together. A function may never return, and everything else waits.
+const max_work = 10_000_000
+
+pub fn evaluate_query(source: Str, local_names: [Text], locals: [Value], script: Script) -> Value
+    fails Refusal {
+  run_query(compile_query(source, local_names, script), locals, script) catch ScriptError(e) {
+    fail Refusal { code: :evaluation_error, message: e.message }
+  }
+}
+
+fn compile_query(source: Str, local_names: [Text], script: Script) -> List<Instruction> {
+  code = compile_with_calls(source, scope_of(local_names, script.globals)) catch e {
+    fail Refusal { code: :compile_error, message: e.message }
+  }
+
+  for instruction in code {
+    if call_mistake(instruction, script.functions) is some(message) {
+      fail Refusal { code: :compile_error, message }
+    }
+  }
+
+  code
+}
+
+fn run_query(code: [Instruction], locals: [Value], script: Script) -> Value {
+  var operands = Operands.new(), work = Work {}, at = 0
+  while at < code.size {
+    match code[at] {
+      :compute(operation) => at += operands.apply(operation, locals, script.globals.values)
+      :call(name, argument_count) => {
+        arguments = operands.pop_many(argument_count)
+        operands.push(run_alone(script, name, arguments, edit work))
+      }
+      else => panic("an expression only computes and calls")
+    }
+
+    at += 1
+  }
+
+  operands.pop()
+}
+
+// Runs a function as a new thread would, but on a copy of the globals, and drops what it prints.
+fn run_alone(script: Script, name: Str, take arguments: List<Value>, edit work: Work) -> Value {
+  var stack = CallStack.new(script.functions[name], arguments), globals = copy script.globals
+  work.done += globals.values.size
+  while work.done < max_work {
+    var printed = List<Text>()
+    progress = stack.advance(script.functions, edit globals, edit printed, edit work)
+    if progress is :finished(returned) { return returned }
+  }
+
+  fail Refusal {
+    code: :over_limit,
+    message: "this expression's calls take over {max_work} units of work, so run {name} in a thread",
+  }
+}

@@ -1,0 +1,202 @@
+import json
+import ./client { Client }
+
+const shop = `
+  let prices = [3, 4, 5]
+  fn sum(items) {
+    let s = 0
+    let i = 0
+    while i < len(items) {
+      s = s + items[i]
+      i = i + 1
+    }
+    return s
+  }
+  fn repeated(items, least) {
+    while len(items) < least {
+      items = items + items
+    }
+    return items
+  }
+  fn depth(n) {
+    if n == 1 {
+      return 1
+    }
+    return 1 + depth(n - 1)
+  }
+  fn bad() {
+    fail "no"
+  }
+  `
+
+// Returns the value, or else the error's code and message.
+fn Client.evaluate(edit self, expression: Str, thread: Int? = none, frame: Int = 0) -> Text {
+  place = thread.map(id => "\"thread\":{id},\"frame\":{frame},") else ""
+  reply = json.parse(@send("evaluate", "{place}\"expression\":{json.quote(expression)}"))
+  reply.at("result").at("value").as_text()
+    else "{reply.at("error").at("code").text()}: {reply.at("error").at("message").text()}"
+}
+
+fn Client.start(edit self, function: Str, arguments: List<Text>) {
+  expect @call("start", "\"function\":\"{function}\",\"args\":{json.encode(arguments)}")
+    .contains("entry")
+}
+
+test "a call needs no thread, and uses up no thread id" {
+  var client = Client.new(shop, [])
+  expect client.call("evaluate", `"expression":"sum(prices) + sum([1])"`)
+    == `{"name":"sum(prices) + sum([1])","type":"int","value":"13"}`
+  expect client.evaluate("sum(repeated(prices, 10000))") == "49152"
+  expect client.evaluate("false and bad()") == "false"
+  expect client.evaluate(`{a: [prices[depth(2)], -depth(3)], b: depth(1) == 1 or bad()}`)
+    == `{a: [5, -3], b: true}`
+  expect client.call("start", `"function":"bad"`).starts_with(`{"thread":1,`)
+}
+
+test "a call's arguments see the frame, and the call passes breakpoints" {
+  var client = Client.new(shop, [])
+  _ = client.call("set_breakpoint", `"line":6,"condition":"i == 1"`)
+  client.start("sum", ["[10, 20]"])
+  expect client.run(1).contains("breakpoint")
+  expect client.evaluate("sum(items) - s", 1) == "20"
+  expect client.run(1).contains(`"state":"finished","value":"30"`)
+}
+
+test "a call's list has a handle until its thread resumes" {
+  var client = Client.new(shop, [])
+  client.start("sum", ["[10, 20]"])
+  expect client.call("evaluate", `"thread":1,"expression":"repeated(items, 3)"`)
+    == `{"name":"repeated(items, 3)","type":"list","value":"[10, 20, 10, 20]","count":4,"handle":1}`
+  page = json.parse(client.call("variables", `"handle":1`))
+  expect page.at("variables").as_list()?.map(item => item.at("value").text())
+    == ["10", "20", "10", "20"]
+  expect client.call("run", `"thread":1,"step":"into"`) == "open"
+  expect client.wait().contains("step")
+  expect client.call("variables", `"handle":1`) == "stale_handle"
+  expect client.call("evaluate", `"expression":"repeated(prices, 4)"`)
+    == `{"name":"repeated(prices, 4)","type":"list","value":"[3, 4, 5, 3, 4, 5]","count":6}`
+}
+
+test "a wrong call doesn't compile, and the first call that fails gives its message" {
+  (expression, expected) = each(
+    ("nope()", "compile_error: unknown function nope"),
+    ("sum()", "compile_error: sum takes 1 argument"),
+    ("sum(prices, 1)", "compile_error: sum takes 1 argument"),
+    ("true or nope()", "compile_error: unknown function nope"),
+    ("bad() + sum()", "compile_error: sum takes 1 argument"),
+    ("bad() 1", "compile_error: expected only one expression"),
+    ("bad()", "evaluation_error: no"),
+    (`sum([1, "x"])`, "evaluation_error: can't apply + to int and text"),
+    ("repeated(bad(), 1 / 0)", "evaluation_error: no"),
+    ("repeated(1 / 0, bad())", "evaluation_error: division by zero"),
+  )
+  var client = Client.new(shop, [])
+  expect client.evaluate(expression) == expected
+}
+
+test "the stopped thread's calls don't count toward the limit on depth" {
+  var client = Client.new(shop, [])
+  client.start("depth", ["2000"])
+  expect (client.run(1) + client.wait(2000)).contains(
+    `"reason":"error","function":"depth","line":21`
+  )
+  expect client.evaluate("n", 1) == "1001"
+  expect client.evaluate("depth(n - 1)", 1) == "1000"
+  expect client.evaluate("depth(n)", 1) == "evaluation_error: calls are nested more than 1000 deep"
+  expect client.evaluate("depth(n / 4)", 1, frame: 999) == "500"
+}
+
+test "a call may hold just as much as a thread, whatever the thread and the expression hold" {
+  source = "let g = \"{"x".repeat(19_998)}\"\n" + `
+    fn hold(n, text) {
+      if n > 1 {
+        hold(n - 1, text)
+      }
+    }
+    fn eleven(a, b, c, d, e, f, h, i, j, k, l) {
+    }
+    `
+  too_large = "the size of this thread's values is over 200000"
+  var client = Client.new(source, [])
+  client.start("hold", ["11", "g"])
+  expect client.run(1).contains(too_large)
+  expect client.evaluate("text == hold(10, text)", 1) == "false"
+  expect client.evaluate(each("hold(11, text)", "eleven({"g, ".repeat(11)})"), 1)
+    == "evaluation_error: {too_large}"
+}
+
+test "a condition, a start's argument and a global's first value still can't call" {
+  (name, fields) = each(
+    ("set_breakpoint", `"line":6,"condition":"sum(items) > 0"`),
+    ("start", `"function":"depth","args":["sum(prices)"]`),
+    ("load", `"source":` + json.quote("{shop}\nlet all = sum(prices)")),
+  )
+  var client = Client.new(shop, [])
+  expect client.send(name, fields)
+    .contains(`"code":"compile_error","message":"a script's function can't be called here"`)
+}
+
+const counter = `
+  let count = 0
+  fn next() {
+    count = count + 1
+    print count
+    return count
+  }
+  fn two() {
+    return [next(), next()]
+  }
+  fn wait_for(wanted) {
+    while count != wanted {
+    }
+    return [count]
+  }
+  fn churn(times) {
+    let text = "x"
+    while len(text) < 10000 {
+      text = text + text
+    }
+    while times != 0 {
+      print text
+      times = times - 1
+    }
+  }
+  `
+
+test "only the call itself sees what it assigns, and nobody sees what it prints" {
+  var client = Client.new(counter, ["next"])
+  thread: Int? = each(none, some(1))
+  for _ in 0..2 {
+    expect client.evaluate("[two(), count, next()]", thread) == "[[1, 2], 0, 1]"
+    expect client.evaluate("next() / 0", thread) == "evaluation_error: division by zero"
+  }
+
+  expect client.wait() == ""
+  expect client.run(1).starts_with(`{"event":"output","thread":1,"text":"1"}`)
+}
+
+test "a call's handle shows what it would return now, and changes nothing" {
+  var client = Client.new(counter, ["next", "next"])
+  expect client.evaluate("two()", 1) == "[1, 2]"
+  expect client.call("variables", `"handle":1,"start":1`).contains(`"value":"2"`)
+  expect client.run(2).contains(`"state":"finished","value":"1"`)
+  expect client.call("variables", `"handle":1,"start":1`).contains(`"value":"3"`)
+  expect client.evaluate("count") == "1"
+}
+
+test "a call that waits for another thread is given up, and so is its handle's" {
+  var client = Client.new(counter, ["next", "next"])
+  expect client.evaluate("wait_for(0)", 1) == "[0]"
+  expect client.call("run", `"thread":2`) == "open"
+  expect client.evaluate("wait_for(1)").starts_with("over_limit: ")
+  expect client.wait().contains(`"state":"finished","value":"1"`)
+  expect client.call("variables", `"handle":1`) == "value_gone"
+  expect client.evaluate("wait_for(1)") == "[1]"
+}
+
+test "an expression's calls share the limit on work, and the next expression starts afresh" {
+  var client = Client.new(counter, [])
+  expect client.evaluate("churn(200)") == "nil"
+  expect client.evaluate("[churn(200), churn(200)]").starts_with("over_limit: ")
+  expect client.evaluate("churn(200)") == "nil"
+}
