@@ -366,6 +366,27 @@ fn Lockstep.evaluate(edit self, id: Int) {
   @expect_view(json.decode<ValueView>(reply), expression, lead)
 }
 
+// Calls a function, with or without a thread. The model's own state stays as it is.
+fn Lockstep.evaluate_call(edit self, id: Int) {
+  function = @rng.below(3)
+  var place = "", argument = "2", n = 2
+  if @threads[id].run is none and @rng.below(2) == 0 {
+    calls = @threads[id].visit.calls.reversed()
+    frame = @rng.below(calls.size)
+    :int(local) = calls[frame].locals["n"] else panic("n is an int")
+    place = "\"thread\":{id},\"frame\":{frame},"
+    argument = "n"
+    n = local
+  }
+
+  reply = @client.call("evaluate", "{place}\"expression\":\"f{function}({argument})\"")
+  if @sample.ending_alone(function, n, @globals) is :finished(result) {
+    expect json.decode<ValueView>(reply).value == "{result}"
+  } else {
+    expect reply == "evaluation_error"
+  }
+}
+
 fn Lockstep.inspect(edit self, id: Int) {
   match @rng.below(10) {
     0 | 1 => @evaluate(id)
@@ -410,6 +431,19 @@ test "stacks, handles and expressions show what the plain interpreter holds" (se
     id = both.any_thread()
     if id != both.threads.keys()[0] or round % 100 < 30 { both.act(id) }
     both.inspect(both.any_thread())
+  }
+}
+
+test "evaluated calls give what the plain interpreter does alone, and disturb no race" (seed: u32) {
+  var both = Lockstep.new(seed)
+  for _ in 0..200 {
+    id = both.any_thread()
+    match both.rng.below(10) {
+      0 => both.evaluate_call(id)
+      1 => both.inspect(id)
+      2 => both.run_all()
+      else => both.act(id)
+    }
   }
 }
 

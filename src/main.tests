@@ -59,6 +59,19 @@ test "a run call stays open while other calls are answered" {
   })
 }
 
+test "evaluating a call that never returns leaves the session and its threads going" {
+  with_server(() => {
+    start_waiting("a")
+    replies = send("a", [
+      `{"id":3,"call":"evaluate","expression":"[open_gate(), wait_at_gate(\"bo\")]"}`,
+      `{"id":4,"call":"threads"}`,
+    ])
+    expect replies.size == 2
+    expect replies[0].starts_with(`{"id":3,"error":{"code":"over_limit",`)
+    expect replies[1] == `{"id":4,"result":{"threads":[{"thread":1,"state":"running"}]}}`
+  })
+}
+
 test "a pause ends the run call, even if it arrives in pieces" {
   with_server(() => {
     start_waiting("a")

@@ -326,6 +326,13 @@ pub fn Sample.history(self, n: Int) -> List<Visit> {
   interpreter.run(0, n)
 }
 
+// Says how a thread would end, if it began with these globals and no other ran.
+pub fn Sample.ending_alone(self, function: Int, n: Int, globals: Variables) -> Event {
+  var interpreter = Interpreter { sample: self, globals }
+  visits = interpreter.run(function, n)
+  visits[visits.size - 1].event
+}
+
 // Says where a thread is after one turn for each item of `found`. It runs the thread again from its
 // start, so that nothing here has to keep a half-done statement between turns.
 pub fn Sample.after_turns(self, function: Int, n: Int, found: [Variables]) -> Visit {

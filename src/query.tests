@@ -1,5 +1,6 @@
 import json
 import ./client { Client }
+import ./model { Sample }
 
 const shop = `
   let prices = [3, 4, 5]
@@ -199,4 +200,18 @@ test "an expression's calls share the limit on work, and the next expression sta
   expect client.evaluate("churn(200)") == "nil"
   expect client.evaluate("[churn(200), churn(200)]").starts_with("over_limit: ")
   expect client.evaluate("churn(200)") == "nil"
+}
+
+test "a call gives the value or the message of a thread that's started just after it" (seed: u32) {
+  var client = Client.new(Sample.new(seed).source(), [])
+  for id in 1..=6 {
+    answer = client.evaluate("f{id % 3}(2)")
+    client.start("f{id % 3}", ["2"])
+    var sent = client.run(id)
+    while client.session.is_busy() { sent += client.wait() }
+    reply = json.parse(sent.lines().last() else panic("the run was answered"))
+    status = reply.at("result")
+    expect answer
+      == (status.at("value").as_text() else "evaluation_error: {status.at("message").text()}")
+  }
 }

@@ -292,6 +292,64 @@ def fullest_sessions():
     every_limit_at_once("if n == 999 {\n" + long_failure + "\n}\nprint [" + "1, " * 182 + "down(n + 1)]")
 
 
+def calls_that_never_return():
+    """Whatever a loop spends its time on, evaluate soon gives up, and the other threads go on."""
+    wide = "let w = [[]]\n" + "w = w + w\n" * 14
+    text = 'let w = "é"\n' + "w = w + w\n" * 13
+    record = "{" + ", ".join(f"{'f' * 60}{index}: 1" for index in range(240)) + "}"
+    for setup, body in [
+        ("", ""),
+        (wide, "let x = 0" + " + len(w + [])" * 120),
+        (wide, "w[0] = 1"),
+        (wide + "let v = w + []", "let x = [" + "w == v, " * 240 + "]"),
+        (wide.replace("[[]]", "[-9223372036854775807]"), "print w"),
+        (text, "let x = [" + "len(w), " * 190 + "]"),
+        (text, "let x = [" + "len(str([w])), " * 90 + "]"),
+        ("", "let x = " + record),
+        ("let r = " + record, f"r.{'f' * 60}0 = 2"),
+        ("", "let x = " + "[" * 32 + "]" * 32),
+        (lets(5000), "count(0)"),
+    ]:
+        client = Client(COUNTER + f"fn endless() {{\n{setup}\nwhile true {{\n{body}\n}}\n}}")
+        counter = client.start("count", 10**15)
+        counting = client.send("run", thread=counter)
+        began = time.monotonic()
+        assert client.refusal("evaluate", expression="endless()") == "over_limit"
+        waited = time.monotonic() - began
+        assert waited < 5, f"a loop of {body[:40]!r} took {waited:.1f} s"
+        totals = [int(client.call("evaluate", expression="total")["value"]) for _ in range(5)]
+        assert totals[0] < totals[-1]
+        assert client.call("pause", thread=counter) == client.reply(counting)
+        client.close()
+
+
+def largest_calls():
+    # There's enough work allowed to add up as many items as the globals can hold.
+    client = Client("".join(f"let g{index} = []\n" for index in range(10)) + """fn fill() {
+  let row = [%s]
+  while len(row) < 19999 {
+    row = row + [%s]
+  }
+%s}
+fn sum(items) {
+  let s = 0
+  let i = 0
+  while i < len(items) {
+    s = s + items[i]
+    i = i + 1
+  }
+  return s
+}""" % ("1, " * 99, "1, " * 100, "".join(f"g{index} = row\n" for index in range(10))))
+    assert client.call("run", thread=client.start("fill"))["state"] == "finished"
+    assert client.call("evaluate", expression="+".join(f"sum(g{index})" for index in range(10)))["value"] == "199990"
+    client.close()
+
+    # Each of these calls copies all the globals.
+    client = Client(lets(5500) + "fn f() {\nv0 = v0 + 1\nreturn v0\n}")
+    assert client.call("evaluate", expression="+".join(["f()"] * 250))["value"] == "500"
+    client.close()
+
+
 def client_that_stops_reading():
     deaf = Client(COUNTER)
     chatterer = deaf.start("chatter")
@@ -317,6 +375,8 @@ def main():
         largest_value_and_slowest_statement()
         locals_that_have_left_scope()
         fullest_sessions()
+        calls_that_never_return()
+        largest_calls()
         client_that_stops_reading()
 
         busy = Client(COUNTER)
