@@ -64,12 +64,12 @@ pub fn CallStack.top(self) -> edit Frame { @frames[@frames.size - 1] }
 
 // Runs to the next place where the thread could stop. That's never far, since every loop and every
 // function begins with a statement. After a failure, the frames show where it happened.
-pub fn CallStack.advance<M: Meter>(
+pub fn CallStack.advance(
   edit self,
   functions: Functions,
   edit globals: Globals,
   edit printed: List<Text>,
-  edit meter: M,
+  edit meter: Meter,
 ) -> Progress fails ScriptError {
   claim terminates
 
@@ -119,11 +119,11 @@ spec fn Frame.is_at_statement(self) -> Bool { @function.code.get(@next) is some(
 // Why a frame can't go on by itself.
 type Handover = statement | call(Text, List<Value>) | leave(Value)
 
-fn Frame.run<M: Meter>(
+fn Frame.run(
   edit self,
   edit globals: Globals,
   edit printed: List<Text>,
-  edit meter: M,
+  edit meter: Meter,
 ) -> Handover {
   claim terminates
   claim if (old self).is_at_statement() and succeeds { result is :statement }
@@ -139,7 +139,10 @@ fn Frame.run<M: Meter>(
     decreases if @is_at_statement() { 0 } else { 1 + max(function.code.size - @next, 0) }
 
     instruction = function.code[@next]
-    meter.count(instruction, @operands.values, @locals, globals.values)
+    if meter.is_on {
+      meter.count(instruction, @operands.values, @locals, globals.values)
+    }
+
     @next += 1
     match instruction {
       :compute(operation) => @next += @operands.apply(operation, @locals, globals.values)

@@ -7,7 +7,7 @@ import ./expressions { compile_with_calls }
 import ./refusal { Refusal }
 import ./value { ScriptError, Value }
 import ./watch { scope_of }
-import ./work { Work }
+import ./work { Meter }
 
 // For all of a query's calls together. A function may never return, and everything else waits.
 const max_work = 10_000_000
@@ -34,13 +34,13 @@ fn compile_query(source: Str, local_names: [Text], script: Script) -> List<Instr
 }
 
 fn run_query(code: [Instruction], locals: [Value], script: Script) -> Value {
-  var operands = Operands.new(), work = Work {}, at = 0
+  var operands = Operands.new(), meter = Meter { is_on: true }, at = 0
   while at < code.size {
     match code[at] {
       :compute(operation) => at += operands.apply(operation, locals, script.globals.values)
       :call(name, argument_count) => {
         arguments = operands.pop_many(argument_count)
-        operands.push(run_alone(script, name, arguments, edit work))
+        operands.push(run_alone(script, name, arguments, edit meter))
       }
       else => panic("an expression only computes and calls")
     }
@@ -52,12 +52,12 @@ fn run_query(code: [Instruction], locals: [Value], script: Script) -> Value {
 }
 
 // Runs a function as a new thread would, but on a copy of the globals, and drops what it prints.
-fn run_alone(script: Script, name: Str, take arguments: List<Value>, edit work: Work) -> Value {
+fn run_alone(script: Script, name: Str, take arguments: List<Value>, edit meter: Meter) -> Value {
   var stack = CallStack.new(script.functions[name], arguments), globals = copy script.globals
-  work.done += globals.values.size
-  while work.done < max_work {
+  meter.work += globals.values.size  // For the copy.
+  while meter.work < max_work {
     var printed = List<Text>()
-    progress = stack.advance(script.functions, edit globals, edit printed, edit work)
+    progress = stack.advance(script.functions, edit globals, edit printed, edit meter)
     if progress is :finished(returned) { return returned }
   }
 

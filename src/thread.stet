@@ -9,7 +9,7 @@ import ./protocol { CallId }
 import ./refusal { Refusal }
 import ./stepping { Step }
 import ./value { Value }
-import ./work { Unmetered }
+import ./work { Meter }
 
 pub type ThreadId = Int
 
@@ -120,7 +120,7 @@ pub fn Thread.advance(
 
   :running(run) = copy @state else panic("only a running thread takes a turn")
 
-  var meter = Unmetered {}
+  var meter = Meter { is_on: false }
   progress = @stack.advance(functions, edit globals, edit printed, edit meter) catch e {
     @state = :stopped(:error, e.message)
     return

@@ -11,36 +11,18 @@ const work_per_field = 4
 const bytes_per_work = 32
 const locals_per_work = 4
 
-// Is told of each instruction just before it runs.
-pub trait Meter {
-  count(edit self, instruction: Instruction, operands: [Value], locals: [Value], globals: [Value])
-}
+// A thread may run forever, so its meter is off.
+pub data Meter { is_on: Bool, work: Int = 0 }
 
-// For threads, which may run forever.
-pub data Unmetered {}
-
-pub Unmetered is Meter {
-  fn count(
-    edit self,
-    _instruction: Instruction,
-    _operands: [Value],
-    _locals: [Value],
-    _globals: [Value],
-  ) {}
-}
-
-pub data Work { done: Int = 0 }
-
-pub Work is Meter {
-  fn count(
-    edit self,
-    instruction: Instruction,
-    operands: [Value],
-    locals: [Value],
-    globals: [Value],
-  ) {
-    @done += 1 + extra_work(instruction, operands, locals, globals)
-  }
+// Counts an instruction that's about to run.
+pub fn Meter.count(
+  edit self,
+  instruction: Instruction,
+  operands: [Value],
+  locals: [Value],
+  globals: [Value],
+) {
+  @work += 1 + extra_work(instruction, operands, locals, globals)
 }
 
 fn extra_work(

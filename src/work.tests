@@ -6,10 +6,12 @@ const large_globals = "let list = [{"1, ".repeat(400)}]\nlet text = \"{"x".repea
 
 fn work_of_body(body: Str) -> Int {
   var script = compile("{large_globals}fn idle() \{\n}\nfn main() \{\n{body}\n}")
-  var stack = CallStack.new(script.functions["main"], []), printed = List<Text>(), work = Work {}
-  while stack.advance(script.functions, edit script.globals, edit printed, edit work)
+  var stack = CallStack.new(script.functions["main"], [])
+  var printed = List<Text>()
+  var meter = Meter { is_on: true }
+  while stack.advance(script.functions, edit script.globals, edit printed, edit meter)
     is :arrived(_) {}
-  work.done
+  meter.work
 }
 
 fn work_of(statement: Str, setup: Str = "holder = \{list: list, n: 0}") -> Int {
