@@ -72,6 +72,7 @@ pub fn CallStack.advance(
   edit meter: Meter,
 ) -> Progress fails ScriptError {
   claim terminates
+  claim if meter.is_on and succeeds { meter.work > old meter.work }
 
   // Even after an error, the thread keeps no more than its limit. One that finishes is dropped.
   claim if (old self).is_within_limit() {

@@ -34,6 +34,9 @@ fn compile_query(source: Str, local_names: [Text], script: Script) -> List<Instr
 }
 
 fn run_query(code: [Instruction], locals: [Value], script: Script) -> Value {
+  // Whatever the functions do, there's an answer.
+  claim terminates
+
   var operands = Operands.new(), meter = Meter { is_on: true }, at = 0
   while at < code.size {
     match code[at] {
@@ -53,9 +56,17 @@ fn run_query(code: [Instruction], locals: [Value], script: Script) -> Value {
 
 // Runs a function as a new thread would, but on a copy of the globals, and drops what it prints.
 fn run_alone(script: Script, name: Str, take arguments: List<Value>, edit meter: Meter) -> Value {
+  proved require meter.is_on
+
+  // It gives up only at the limit, and begins no turn after that.
+  claim if fails Refusal(_) { meter.work >= 10_000_000 }
+  claim before CallStack.advance(_, _, _, _, so_far) { so_far.work < 10_000_000 }
+
   var stack = CallStack.new(script.functions[name], arguments), globals = copy script.globals
   meter.work += globals.values.size  // For the copy.
   while meter.work < max_work {
+    decreases max_work - meter.work
+
     var printed = List<Text>()
     progress = stack.advance(script.functions, edit globals, edit printed, edit meter)
     if progress is :finished(returned) { return returned }
