@@ -12,7 +12,8 @@ Each connection is a session of its own, which ends when you close either side o
 sign-in, so listen only where you trust the callers. A session that fills every limit below can take
 about 1.2 GB. Set `STET_MEMORY=2G`, say, to end a session before the process passes that. Sessions
 share one core, and every call waits for the statements that are under way. One that copies the
-largest lists hundreds of times can take most of a second.
+largest lists hundreds of times can take most of a second. Calls and threads also wait for an
+`evaluate`, which takes about 0.1 to 0.3 seconds to give up on a function that never returns.
 
 ## A session
 
@@ -97,8 +98,20 @@ every stopped thread that hasn't failed. Several `run` and `run_all` calls may b
 list or a record also has a `count` of its parts, and a `handle`. A handle works until its thread
 resumes or ends. One that leads into a global shows its current value, which other threads may change.
 
-**Expressions** that you send can't assign, or call the script's functions. If a condition fails or
-isn't a bool, the thread stops with the reason `breakpoint` and a `message`, and can be run again.
+**Expressions** that you send can't assign, and only an `evaluate`'s can call the script's functions.
+If a condition fails or isn't a bool, the thread stops with the reason `breakpoint` and a `message`,
+and can be run again.
+
+**A function that `evaluate` calls** gives what a thread would return, if it were started then with
+those arguments and run alone. But it isn't a thread: it has no id, and passes breakpoints.
+
+- Each call has its own copy of the globals, so nothing else sees what it assigns, not even the rest of
+  the expression. What it prints is dropped.
+- An unknown function, or the wrong number of arguments, is a `compile_error`, even in a part that
+  would be skipped. A failure is an `evaluation_error`, with the message that a thread would stop with.
+- Each call has a thread's limits on depth and size to itself, so it works in a thread that has passed
+  one. An expression whose calls pass the limit on work is refused with `over_limit`. Run such a
+  function in a thread.
 
 **An error** has a `message` and a `code`: `bad_request`, `over_limit`, `server_full`,
 `compile_error` (with a `line`, from `load`), `evaluation_error`, `no_statement`, `unknown_function`,
@@ -151,7 +164,9 @@ isn't a bool, the thread stops with the reason `breakpoint` and a `message`, and
 ## Limits
 
 A value's *size* counts 1 for it and each value inside it, and 1 for each byte of a text or a field's
-name. A thread that passes a limit stops with an error.
+name. A thread that passes a limit stops with an error. A unit of *work* is about one operator or
+variable, and copying, comparing or printing a large value counts for more. The limit allows some
+500,000 passes of a short loop.
 
 | What | At most |
 |-|-|
@@ -161,6 +176,7 @@ name. A thread that passes a limit stops with an error.
 | A value | size 20,000, nested 32 deep |
 | All of one thread's values; all the globals | size 200,000 each |
 | Calls inside each other | 1,000 |
+| All the function calls of one `evaluate` | 10,000,000 units of work |
 | A session's threads; breakpoints; handles | 32; 1,000; 50,000 |
 | Variables in one reply | 1,000 |
 
@@ -210,6 +226,16 @@ So a script computes the same for the same other calls, with the same number of 
 That's where the proof stops: inspecting takes time, and so can change how many turns go by before a
 later call, as "The language" describes. It's only tested that the lines read together make one batch.
 
+**Calling functions from `evaluate`.** Proved:
+
+- What's said above of inspecting holds whatever the functions assign.
+- Once it has compiled, an expression always comes to an end, even if a function would never return.
+- A call is given up only once 10,000,000 units of work have been counted, and takes no turn after that.
+
+That a call gives a thread's value or message is only tested, on random scripts, against both a real
+thread and the plain interpreter. So are the `compile_error`s, that prints are dropped, that an
+expression's calls share one count, how much work each statement counts for, and how long that takes.
+
 **Replies.** Proved:
 
 - Each line with an id goes to the session once, and earns exactly one reply with that id. Only a
@@ -243,4 +269,5 @@ is measured, and how much memory that takes, are only tested.
 - The JSON, the other limits, the timeouts, and that a session is served while others loop forever or
   stop reading. test/run.py drives the built server with many threads and sessions, with a race under
   heavy inspection, with one that's stopped together again and again, with the largest script, stack,
-  value and `run_all`, and with a session whose threads, breakpoints and handles are all at their limits.
+  value and `run_all`, with evaluated calls that never return, and with a session whose threads,
+  breakpoints and handles are all at their limits.

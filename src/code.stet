@@ -8,8 +8,8 @@ pub type Variable = local(Size) | global(Size)
 // The variables that some point in a script can name.
 pub type Scope = Map<Text, Variable>
 
-// The instructions that change nothing but the operands. Whatever the debugger evaluates is made of
-// these alone.
+// The instructions that change nothing but the operands. A condition, a `start`'s argument and a
+// global's first value are made of these alone.
 pub type Operation =
   | constant(Value)
   | load(Variable)
