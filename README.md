@@ -212,8 +212,12 @@ That a whole race then comes out the same is only tested. So are the `finished` 
 
 - Only a stopped thread has handles, so a `run` or a `run_all` that's accepted leaves the threads that
   it resumes with none. A handle that's gone never comes back, and `variables` refuses it.
-- A handle is kept, with the same meaning, for as long as its thread stays stopped. Other threads'
-  turns don't change that thread's calls or locals. What `variables` shows for it is only tested.
+- For as long as its thread stays stopped, a handle names the same scope, part or expression. Other
+  threads' turns don't change that thread's calls or locals.
+
+What `variables` shows is only tested. A handle keeps no value: each `variables` finds it again, and
+repeats any calls in its expression. So once another thread changes a global, a handle may show
+something else, or be refused with `value_gone`.
 
 **Inspecting.** Proved:
 
@@ -228,31 +232,37 @@ later call, as "The language" describes. It's only tested that the lines read to
 
 **Calling functions from `evaluate`.** Proved:
 
-- What's said above of inspecting holds whatever the functions assign.
+- Whatever the functions assign, the session's globals and threads stay as they were.
 - Once it has compiled, an expression always comes to an end, even if a function would never return.
-- A call is given up only once 10,000,000 units of work have been counted, and takes no turn after that.
+- A call is refused for too much work only once the count has reached 10,000,000 units. From then on,
+  it starts no new statement.
 
 That a call gives a thread's value or message is only tested, on random scripts, against both a real
-thread and the plain interpreter. So are the `compile_error`s, that prints are dropped, that an
-expression's calls share one count, how much work each statement counts for, and how long that takes.
+thread and a separate plain interpreter. So are the `compile_error`s, and that prints are dropped. So is
+the counting: that an expression's calls share one count from zero, what each statement adds to it, and
+how long it takes to reach the limit.
 
 **Replies.** Proved:
 
-- Each line with an id goes to the session once, and earns exactly one reply with that id. Only a
-  `run` or a `run_all` that's accepted waits for its reply, which it gets as the last of its threads
-  stops running.
+- Each request that the server takes up is carried out once, and earns exactly one reply with its id.
+  Only a `run` or a `run_all` that's accepted waits for its reply, which it gets as the last of its
+  threads stops running.
 - Each reply is sent once, and before the server next waits for input, unless the connection ends
-  first. Finding a line's id, what a reply says, and reading and writing JSON, are only tested.
+  first. It may wait for the other calls that were read with its own.
+
+That the server takes up every line that has arrived is only tested. So are finding a line's id, what a
+reply says, and reading and writing JSON.
 
 **Taking turns.** Proved:
 
 - Every turn ends, whatever the script does. That rests on each function and loop beginning with a
-  statement, which is checked at run time, on every `load`. How long a turn takes isn't proved.
-- In each turn, a running thread moves, or gets nearer the front of a line of at most 32, or is held
-  because of the member that moved. So with no new thread started, one that stays running moves at
-  least once in any 32 turns.
-- While a thread is running, the server alternates between looking for calls, for which it asks to
-  wait at most 1 ms, and taking from 1 to 10,000 turns.
+  statement, which is checked at run time, on every `load`.
+- While no new thread is started, one that stays running gets at least one of any 32 turns.
+- While a thread is running, the server alternates between answering the calls that have come, and
+  taking from 1 to 10,000 turns. If none have come, it asks to wait at most 1 ms for one.
+
+How long a turn or an answer takes isn't proved. Slow `evaluate`s that are sent together, or a client
+that doesn't read, can hold up that session's threads for many seconds.
 
 **A thread's size.** Proved: a thread begins within the limit on the size of its values, and no turn
 leaves it over that, even after an error. A statement may hold more while it runs. How a value's size
