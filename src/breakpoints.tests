@@ -1,0 +1,102 @@
+import json
+import ./client { Client }
+import ./group { Outcome }
+import ./thread { Status }
+
+const adding = `
+  let total = 0
+  fn add(times) {
+    while times > 0 {
+      let seen = total
+      total = seen + 1
+      times = times - 1
+    }
+  }
+  `
+
+const on_lost_update = `"line":5,"condition":"seen != total"`
+
+fn two_adders(times: Int) -> Client {
+  var client = Client.new(adding, [])
+  for _ in 0..2 {
+    _ = client.call("start", "\"function\":\"add\",\"args\":[\"{times}\"]")
+  }
+
+  client
+}
+
+// As in "breakpoint 5" or "finished".
+fn brief(status: Status) -> Text {
+  if status.reason is some(reason) and status.line is some(line) {
+    "{reason.name} {line}{status.message.map(message => ": {message}") else ""}"
+  } else {
+    status.state.name
+  }
+}
+
+// Makes a run or a run_all call, and waits for its result.
+fn Client.result_of<T: json.Json + Owned>(edit self, name: Str, fields: Str) -> T {
+  expect @call(name, fields) == "open"
+  reply = json.parse(@wait().lines().last() else panic("the call was answered"))
+  reply.at("result").decode<T>()
+}
+
+fn Client.stop_of(edit self, id: Int, step: Str = "") -> Text {
+  brief(@result_of<Status>("run", "\"thread\":{id}{step}"))
+}
+
+fn Client.value_of(edit self, fields: Str) -> Text {
+  json.parse(@call("evaluate", fields)).at("value").text()
+}
+
+test "a breakpoint catches each lost update, and the race comes out the same" {
+  var client = two_adders(3)
+  _ = client.call("set_breakpoint", on_lost_update)
+  for seen in 0..3 {
+    outcome = client.result_of<Outcome>("run_all", "")
+    expect outcome.threads.map(status => brief(status)) == ["held 6", "breakpoint 5"]
+    expect outcome.cause == 2
+    expect client.value_of(`"thread":2,"expression":"[seen, total]"`) == "[{seen}, {seen + 1}]"
+  }
+
+  expect client.result_of<Outcome>("run_all", "").threads.map(status => brief(status))
+    == ["finished", "finished"]
+  expect client.value_of(`"expression":"total"`) == "3"
+}
+
+// Thread 1 has stepped to line 5, and thread 2 has then run to its end.
+fn overtaken(has_breakpoint: Bool) -> Client {
+  var client = two_adders(1)
+  if has_breakpoint { _ = client.call("set_breakpoint", on_lost_update) }
+  for line in 3..=5 { expect client.stop_of(1, `,"step":"into"`) == "step {line}" }
+  expect client.stop_of(2) == "finished"
+  client
+}
+
+test "a condition that comes true while a thread is stopped on its line stops it once" {
+  var client = overtaken(has_breakpoint: true)
+  expect client.stop_of(1, each("", `,"step":"into"`, `,"step":"out"`)) == "breakpoint 5"
+  expect client.value_of(`"thread":1,"expression":"[seen, total]"`) == "[0, 1]"
+  expect client.stop_of(1) == "finished"
+  expect client.value_of(`"expression":"total"`) == "1"
+}
+
+test "the second check is of the line's breakpoint as it then is" {
+  (replacement, expected) = each(
+    (`"line":5`, "breakpoint 5"),
+    (`"line":5,"condition":"1 / seen > 0"`, "breakpoint 5: the condition failed: division by zero"),
+    (`"line":5,"condition":"seen == total"`, "finished"),
+  )
+  var client = overtaken(has_breakpoint: true)
+  if each(false, true) { _ = client.call("clear_breakpoint", `"line":5`) }
+  _ = client.call("set_breakpoint", replacement)
+  expect client.stop_of(1) == expected
+}
+
+test "a breakpoint that's first set after a thread arrived, or is cleared, doesn't stop it" {
+  (has_breakpoint, name, fields) =
+    each((false, "set_breakpoint", on_lost_update), (true, "clear_breakpoint", `"line":5`))
+  var client = overtaken(has_breakpoint)
+  expect client.send(name, fields).contains("result")
+  expect client.stop_of(1) == "finished"
+}
