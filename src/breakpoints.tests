@@ -1,6 +1,8 @@
 import json
+import random
 import ./client { Client }
 import ./group { Outcome }
+import ./stepping { Step }
 import ./thread { Status }
 
 const adding = `
@@ -99,4 +101,56 @@ test "a breakpoint that's first set after a thread arrived, or is cleared, doesn
   var client = overtaken(has_breakpoint)
   expect client.send(name, fields).contains("result")
   expect client.stop_of(1) == "finished"
+}
+
+// Each thread prints the very value that the condition on line 4 tests.
+const showing = `
+  let g = 1
+  fn show(times, change) {
+    while times > 0 {
+      print g
+      g = (g + change) % 4
+      times = times - 1
+    }
+  }
+  `
+
+// Makes a call that starts, resumes or stops threads.
+fn Client.drive(edit self, edit rng: random.Rng) {
+  of_thread = "\"thread\":{rng.choice(@session.debugger.threads.keys()) else 0}"
+  step = "\"step\":\"{Step.all[rng.below(3)].name}\""
+  _ = match rng.below(8) {
+    0 => @send("start", "\"function\":\"show\",\"args\":[\"9\",\"{rng.below(4)}\"]")
+    1 => @send("run", of_thread)
+    2 => @send("run", "{of_thread},{step}")
+    3 => @send("run_all", "{of_thread},{step}")
+    4 => @send("pause", of_thread)
+    5 => @send("pause_all", "")
+    else => @send("run_all", "")
+  }
+}
+
+fn Client.at_breakpoints(self) -> List<Int> {
+  @session.debugger.threads.filter((_, each) => each.status().reason == :breakpoint).keys()
+}
+
+test "however threads race, none gets past a true condition without one stop for it" (seed: u32) {
+  var client = Client.new(showing, []), rng = random.new(seed)
+
+  // This is false for 1, true for 2 and 3, and broken for 0.
+  _ = client.call("set_breakpoint", `"line":4,"condition":"3 / g == 1"`)
+  var has_stopped = Set<Int>()  // For the breakpoint, since that thread last printed.
+  for _ in 0..500 {
+    if rng.below(3) == 0 { client.drive(edit rng) }
+    earlier = client.at_breakpoints()
+    for event in client.wait(1).lines().map(line => json.parse(line)) {
+      printed = event.at("text").as_text() else continue
+      expect has_stopped.swap_remove(event.at("thread").int()) or printed == "1"
+    }
+
+    for id in client.at_breakpoints().filter(id => not earlier.has(id)) {
+      expect client.value_of(`"expression":"g"`) != "1"
+      expect has_stopped.add(id)
+    }
+  }
 }

@@ -19,11 +19,11 @@ fn Trigger.field(self) -> Text {
   }
 }
 
-fn Trigger.is_met(self, visit: Visit) -> Bool {
+fn Trigger.is_met(self, visit: Visit, globals: Variables) -> Bool {
   match self {
     :always => true
     :n_is(wanted) => visit.top().locals["n"] == :int(wanted)
-    :g_is_under(limit) => visit.globals["g"] is :int(g) and g < limit
+    :g_is_under(limit) => globals["g"] is :int(g) and g < limit
   }
 }
 
@@ -38,6 +38,7 @@ data PlainThread {
   visit: Visit,
   run: OpenRun? = none,
   reason: Text = "entry",
+  found_condition_false: Bool = false,  // As it arrived, and it hasn't stopped for that line since.
 }
 
 fn PlainThread.status(self) -> Text {
@@ -244,10 +245,21 @@ fn Lockstep.change_breakpoint(edit self, id: Int) {
   }
 }
 
+// Returns none if the thread's line has no breakpoint.
+fn Lockstep.is_triggered(self, id: Int) -> Bool? {
+  visit = @threads[id].visit
+  @breakpoints.get(visit.top().line)?.is_met(visit, @globals)
+}
+
 // Gives the next running thread a turn, and returns what the client should be told.
 fn Lockstep.plain_turn(edit self) -> List<Text> {
   running = @threads.filter_map((id, plain) => if plain.run is none { none } else { id })
   id = running.filter(other => other > @last_to_run).min() else running.min() else return []
+  if @threads[id].found_condition_false and @is_triggered(id) == true {
+    @threads[id].found_condition_false = false
+    return @stop(id, "breakpoint")
+  }
+
   @last_to_run = id
   edit plain = @threads[id]
   run = copy plain.run else panic("the thread is running")
@@ -255,14 +267,15 @@ fn Lockstep.plain_turn(edit self) -> List<Text> {
   visit = @sample.after_turns(plain.function, 2, plain.found)
   plain.visit = visit
   @globals = visit.globals
+  is_triggered = if visit.event is :statement { @is_triggered(id) } else { none }
+  @threads[id].found_condition_false = is_triggered == false
 
   var events = visit.printed.map(text => "output {id} {text}")
   if visit.event is :finished(result) and run.id is none { events.push("finished {id} {result}") }
   events + match visit.event {
     :finished(result) => @end(id, "finished {result}")
     :crashed => @stop(id, "error")
-    :statement if @breakpoints.get(visit.top().line)?.is_met(visit) == true =>
-      @stop(id, "breakpoint")
+    :statement if is_triggered == true => @stop(id, "breakpoint")
     else => if visit.ends_step(run.step, run.own_call) { @stop(id, "step") } else { [] }
   }
 }
