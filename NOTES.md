@@ -19,7 +19,8 @@
 4. Every call is answered exactly once. A run call stays open until its thread stops, and then says
    where and why.
 5. A thread stops at a breakpoint whenever it gets there with the condition true, and never for a
-   condition that is false.
+   condition that is false. If a line has had the same breakpoint since a thread arrived, the thread
+   never begins that statement with the condition true unless it has stopped there for it.
 6. No script, even one that never ends, keeps my other calls from being answered or my other threads
    from running.
 7. Stopping together never changes a race. If I start the same threads, and resume them only by
@@ -53,8 +54,8 @@
 - A session has one order of turns, which its other running threads move on while a `run_all`'s
   members are stopped. So beside such threads, the same member may be held before it moves each time.
 - If a step ends on a breakpoint whose condition is true, the reason is `breakpoint`.
-- A breakpoint is checked as a thread arrives at its statement. Resuming there doesn't hit it again,
-  and nor does a return into that statement. A thread that was held there is no different.
+- A return into the middle of a statement isn't an arrival, so its breakpoint isn't checked then.
+- A breakpoint's second check may end a step before the thread has moved.
 - Thread ids and handles are never used twice in a session, even after a `load`. Asking for the same
   thing again during one stop gives the same handle.
 - A refused `run` or `run_all` leaves every handle working. Running or killing a thread leaves the

@@ -80,6 +80,13 @@ and killed, but not run.
 next such place. `over` goes to the next statement of the current call, and `out` passes them all.
 Both stop in the caller when the current call returns. Any other stop ends the step.
 
+**Breakpoints.** A line's breakpoint is checked as a thread arrives at its statement. If the condition
+is false then, the line's breakpoint is checked again, as it then is, when that thread's turn comes to
+begin the statement, even if the thread was stopped in between. So `seen != total` catches an update
+that's about to be lost. That stop doesn't count as the thread's move in the order of turns. A thread
+stops for a breakpoint at most once for each arrival, and not for one that's set on a line that had none
+when it arrived.
+
 **Running together.** A `run_all`'s *members* are the threads that it lists, in any order, or else
 every stopped thread that hasn't failed. Several `run` and `run_all` calls may be open at once.
 
@@ -192,8 +199,13 @@ connection with its calls unanswered, and no proof rules those out.
 - A step over never stops deeper in the stack than it began, except for a breakpoint, an error or a
   pause, which may be another member's. It never runs on once the call that it began in has returned.
 - A thread that arrives at a statement stops for a breakpoint just when that line has one, and its
-  condition is absent, true or broken. Which line a thread is on, which lines your calls leave with
-  breakpoints, and what a condition evaluates to, are only tested.
+  condition is absent, true or broken.
+- If the condition was false, and only then, the thread gets a second check, which no stop or resume
+  takes away. When its turn comes, it stops just when the line then has a breakpoint whose condition is
+  absent, true or broken, and otherwise moves. It gets no third check.
+
+Which line a thread is on, which lines your calls leave with breakpoints, and what a condition evaluates
+to, are only tested.
 
 **Running together.** Proved:
 
@@ -203,7 +215,8 @@ connection with its calls unanswered, and no proof rules those out.
 - A `run_all` is open for just as long as one of its members is running.
 - `pause_all` stops every running thread with the reason `pause`, and leaves the others as they were.
 - Stopping and resuming change no global, no thread's calls or locals, and not which thread moved
-  last. Steps and breakpoints have no say in what a thread's turn computes or prints.
+  last. Nor does a stop at a breakpoint's second check. Steps and breakpoints have no say in what a
+  thread's move computes or prints.
 
 That a whole race then comes out the same is only tested. So are the `finished` events, a result's
 `cause` and `threads`, the order of replies, and which error a refused call gets.
@@ -257,7 +270,8 @@ reply says, and reading and writing JSON.
 
 - Every turn ends, whatever the script does. That rests on each function and loop beginning with a
   statement, which is checked at run time, on every `load`.
-- While no new thread is started, one that stays running gets at least one of any 32 turns.
+- While no new thread is started, one that stays running makes at least one of any 32 moves. Every
+  turn is a move, unless it stops its thread at a breakpoint's second check.
 - While a thread is running, the server alternates between answering the calls that have come, and
   taking from 1 to 10,000 turns. If none have come, it asks to wait at most 1 ms for one.
 
@@ -276,6 +290,7 @@ is measured, and how much memory that takes, are only tested.
   through handles. They use every type of value, but of the operators only `+`, `-`, `%`, `<`, `==`,
   `and` and `or`. The others, calls with several arguments, and the wording of errors have example tests.
 - That racing threads give the same output whether or not they have conditions that stay false.
+- That what racing threads print never shows a true condition without a stop for it, or two stops.
 - The JSON, the other limits, the timeouts, and that a session is served while others loop forever or
   stop reading. test/run.py drives the built server with many threads and sessions, with a race under
   heavy inspection, with one that's stopped together again and again, with the largest script, stack,

@@ -12,7 +12,9 @@ const max_breakpoints = 1000
 pub type Breakpoints { conditions: Map<Int, Watch?> = Map() }
 
 // A condition that can't be evaluated stops the thread too, or the mistake would go unseen.
-pub type Verdict = pass | stop | broken_condition(message: Text)
+pub type Verdict = no_breakpoint | false_condition | stop | broken_condition(message: Text)
+
+pub spec fn Verdict.stops(self) -> Bool { self is :stop | :broken_condition(_) }
 
 spec fn Breakpoints.differs_only_at(self, earlier: Breakpoints, line: Int) -> Bool {
   every other: Int {
@@ -53,21 +55,21 @@ pub fn Breakpoints.clear(edit self, line: Int) -> Bool {
 // Decides for a thread that's about to run the statement on `line`.
 pub fn Breakpoints.verdict(self, line: Int, locals: [Value], globals: Globals) -> Verdict {
   claim match @conditions.get(line) {
-    none => result is :pass
+    none => result is :no_breakpoint
     some(none) => result is :stop
     some(some(watch)) => if watch.value(locals, globals) returns answer
         and answer is :bool(is_true) {
-      if is_true { result is :stop } else { result is :pass }
+      if is_true { result is :stop } else { result is :false_condition }
     } else {
       result is :broken_condition(_)
     }
   }
 
-  if not @conditions.has(line) { return :pass }
+  if not @conditions.has(line) { return :no_breakpoint }
   condition = @conditions[line] else return :stop
   is_met = truth_of(condition.value(locals, globals)) catch e {
     return :broken_condition(e.message)
   }
 
-  if is_met { :stop } else { :pass }
+  if is_met { :stop } else { :false_condition }
 }

@@ -76,10 +76,10 @@ pub type Debugger {
   }
 
   // Stopping and resuming change no global, and no thread's calls or locals.
-  claim every method except [load, take_turn] { @has_same_values(old self) }
+  claim every method except [load, take_turn, advance] { @has_same_values(old self) }
 
   // Only a turn moves the line, so no call can send a thread to the back of it.
-  claim every method except [take_turn] { @last_to_run == old @last_to_run }
+  claim every method except [take_turn, advance] { @last_to_run == old @last_to_run }
 
   // A run call is never lost or answered twice: it leaves its thread just as a notice answers it.
   claim every method except [resume, resume_all, report, report_stop, take_notices] {
@@ -471,8 +471,20 @@ pub fn Debugger.is_busy(self) -> Bool {
   @next_to_run() is not none
 }
 
-// Takes the next running thread to the next place where it could stop. Threads take turns in the
-// order of their ids, so the clock has no say in how they interleave.
+spec fn Debugger.is_first_in_line(self, id: ThreadId) -> Bool {
+  @is_running(id) and every other: ThreadId {
+    if @is_running(other) { not is_ahead(other, id, @last_to_run) }
+  }
+}
+
+// It's this thread's turn, but it has to stop for a breakpoint before it moves.
+spec fn Debugger.is_caught(self, id: ThreadId) -> Bool {
+  @is_first_in_line(id) and @threads[id].must_stop_first(@breakpoints, @script.globals)
+}
+
+// Takes the next running thread to the next place where it could stop, unless a breakpoint stops it
+// where it is. Threads take turns in the order of their ids, so the clock has no say in how they
+// interleave.
 pub fn Debugger.take_turn(edit self) {
   // No script can keep its turn, whatever its loops, its calls or its breakpoints' conditions do.
   claim terminates
@@ -482,9 +494,27 @@ pub fn Debugger.take_turn(edit self) {
     if (old self).is_stopped(id) { identical(@threads.get(id), (old @threads).get(id)) }
   }
 
-  // Each running thread has this turn, or moves up the line, or is held with the one that had it.
+  // No thread begins a statement whose condition has come true since it arrived.
+  claim before Thread.advance(moved, _, _, _, _) {
+    not moved.must_stop_first(old @breakpoints, old @script.globals)
+  }
+
+  // It stops there instead. That changes no value, and it's still first in line.
   claim every id: ThreadId {
-    if (old self).is_running(id) and id != @last_to_run {
+    if (old self).is_caught(id) {
+      @reason_of(id) == :breakpoint
+        and not @threads[id].needs_second_check
+        and @only_holds_beside(old self, id)
+        and @has_same_values(old self)
+        and @last_to_run == old @last_to_run
+    }
+  }
+
+  // Otherwise each running thread has this turn, or moves up the line, or is held with the one that
+  // had it.
+  spec is_move = not any id: ThreadId { (old self).is_caught(id) }
+  claim every id: ThreadId {
+    if is_move and (old self).is_running(id) and id != @last_to_run {
       (@is_running(id) and @place_in_line(id) < (old self).place_in_line(id))
         or (@has_held(old self, id, (old self).run_of(@last_to_run))
           and not @is_running(@last_to_run))
@@ -492,12 +522,28 @@ pub fn Debugger.take_turn(edit self) {
   }
 
   claim every id: ThreadId {
-    if (old self).is_running(id) {
+    if is_move and (old self).is_running(id) {
       any Thread.advance(moved) returned _ { moved.id == @last_to_run }
     }
   }
 
   id = @next_to_run() else return
+
+  // Such a stop isn't the thread's move, or a breakpoint could change a race.
+  if not @check_again(id) { @advance(id) }
+}
+
+fn Debugger.advance(edit self, id: ThreadId) {
+  proved require @is_first_in_line(id)
+  claim terminates
+  claim @last_to_run == id and @only_holds_beside(old self, id)
+  claim every other: ThreadId {
+    if (old self).is_running(other) and other != id {
+      (@is_running(other) and @place_in_line(other) < (old self).place_in_line(other))
+        or (@has_held(old self, other, (old self).run_of(id)) and not @is_running(id))
+    }
+  }
+
   @last_to_run = id
 
   // This thread has gone from the front of the line to the back.
@@ -517,6 +563,23 @@ pub fn Debugger.take_turn(edit self) {
 
   // A turn moves no other thread. Saying so keeps the search for the claims above short.
   prove @only_holds_beside(old self, id)
+}
+
+// Returns whether the thread has stopped for its breakpoint.
+fn Debugger.check_again(edit self, id: ThreadId) -> Bool {
+  proved require @is_running(id)
+  claim result == (old @threads)[id].must_stop_first(old @breakpoints, old @script.globals)
+  claim if not result { identical(self, old self) }
+  claim if result {
+    @reason_of(id) == :breakpoint and not @threads[id].needs_second_check
+  }
+
+  claim @only_holds_beside(old self, id)
+
+  run = @threads[id].current_run()
+  if not @threads[id].check_again(@breakpoints, @script.globals) { return false }
+  _ = @report_stop(id, run)
+  true
 }
 
 fn Debugger.next_to_run(self) -> ThreadId? {

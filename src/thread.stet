@@ -1,6 +1,6 @@
 // One script thread: whether it's running, and when it stops.
 import json { Json }
-import ./breakpoints { Breakpoints }
+import ./breakpoints { Breakpoints, Verdict }
 import ./call_stack { Arrival, CallStack }
 import ./code { Functions }
 import ./globals { Globals }
@@ -27,6 +27,9 @@ pub type Thread {
   pub readonly id: ThreadId,
   pub readonly stack: CallStack,
   pub readonly state: State = :stopped(:entry, none),
+
+  // Its line's condition was false as it arrived, and it hasn't stopped for that breakpoint since.
+  pub readonly needs_second_check: Bool = false,
 }
   // A step never runs on once the call that it began in has returned. So a thread that's at the
   // step's own depth is still in that call, and not in a later one.
@@ -43,6 +46,11 @@ pub type Thread {
   // A run keeps its call, its step and its starting depth until it ends.
   claim every method {
     if old @state is :running(run) and @state is :running(now) { now == run }
+  }
+
+  // No stop or resume lets a thread off its second check, or earns it another.
+  claim every method except [advance, check_again] {
+    @needs_second_check == old @needs_second_check
   }
 
 pub fn Thread.new(id: ThreadId, take stack: CallStack) -> Thread { Thread { id, stack } }
@@ -96,6 +104,30 @@ pub fn Thread.hold(edit self) {
 
 pub fn Thread.kill(edit self) { @state = :killed }
 
+pub fn Thread.verdict(self, breakpoints: Breakpoints, globals: Globals) -> Verdict {
+  breakpoints.verdict(@stack.top().line, @stack.top().locals, globals)
+}
+
+pub spec fn Thread.must_stop_first(self, breakpoints: Breakpoints, globals: Globals) -> Bool {
+  @needs_second_check and @verdict(breakpoints, globals).stops()
+}
+
+// Other threads may have made a condition true since this one arrived. Returns whether the thread
+// has stopped for its breakpoint, in place of beginning the statement.
+pub fn Thread.check_again(edit self, breakpoints: Breakpoints, globals: Globals) -> Bool {
+  claim result == (old self).must_stop_first(breakpoints, globals)
+  claim if result {
+    @state is :stopped(:breakpoint, _) and not @needs_second_check and identical(@stack, old @stack)
+  } else {
+    identical(self, old self)
+  }
+
+  if not @needs_second_check { return false }
+  @state = stop_for(@verdict(breakpoints, globals)) else return false
+  @needs_second_check = false
+  true
+}
+
 // Runs to the next place where the thread could stop, and decides whether it does.
 pub fn Thread.advance(
   edit self,
@@ -116,10 +148,16 @@ pub fn Thread.advance(
   // Each arrival at a statement stops at a breakpoint just when that line's verdict says so.
   claim (@state is :stopped(:breakpoint, _))
     == (last CallStack.advance returned :arrived(:statement)
-      and breakpoints.verdict(@stack.top().line, @stack.top().locals, globals) is not :pass)
+      and @verdict(breakpoints, globals).stops())
+
+  // It's checked again just when that line has a breakpoint that didn't stop it.
+  claim @needs_second_check
+    == (last CallStack.advance returned :arrived(:statement)
+      and @verdict(breakpoints, globals) is :false_condition)
 
   :running(run) = copy @state else panic("only a running thread takes a turn")
 
+  @needs_second_check = false
   var meter = Meter { is_on: false }
   progress = @stack.advance(functions, edit globals, edit printed, edit meter) catch e {
     @state = :stopped(:error, e.message)
@@ -128,42 +166,38 @@ pub fn Thread.advance(
 
   match progress {
     :finished(returned) => @state = :finished(returned)
-    :arrived(arrival) => @state = state_on_arrival(run, @stack, arrival, breakpoints, globals)
+    :arrived(arrival) => {
+      // A return into the middle of a statement doesn't hit its breakpoint again.
+      verdict = if arrival is :statement { @verdict(breakpoints, globals) } else { :no_breakpoint }
+      @needs_second_check = verdict is :false_condition
+      @state = state_on_arrival(run, @stack, arrival, verdict)
+    }
   }
 }
 
-// A breakpoint is checked as a thread arrives at its statement. So resuming there doesn't hit it
-// again, and nor does a return into the middle of that statement.
-fn state_on_arrival(
-  run: Run,
-  stack: CallStack,
-  arrival: Arrival,
-  breakpoints: Breakpoints,
-  globals: Globals,
-) -> State {
+fn state_on_arrival(run: Run, stack: CallStack, arrival: Arrival, verdict: Verdict) -> State {
   // A step over does stop, at the next statement that isn't inside a call.
   claim if run.step == :over and arrival is :statement and stack.depth() <= run.start_depth {
     result is :stopped(_, _)
   }
 
   // Whatever step is under way, a breakpoint stops the thread just when its condition says so.
-  claim (result is :stopped(:breakpoint, _))
-    == (arrival is :statement
-      and breakpoints.verdict(stack.top().line, stack.top().locals, globals) is not :pass)
+  claim (result is :stopped(:breakpoint, _)) == verdict.stops()
 
-  if arrival is :statement {
-    match breakpoints.verdict(stack.top().line, stack.top().locals, globals) {
-      :stop => return :stopped(:breakpoint, none)
-      :broken_condition(message) => return :stopped(:breakpoint, "the condition failed: {message}")
-      :pass => {}
-    }
-  }
-
+  if stop_for(verdict) is some(stopped) { return stopped }
   if run.step is some(step) and step.ends_at(run.start_depth, stack.depth(), arrival) {
     return :stopped(:step, none)
   }
 
   :running(run)
+}
+
+fn stop_for(verdict: Verdict) -> State? {
+  match verdict {
+    :stop => :stopped(:breakpoint, none)
+    :broken_condition(message) => :stopped(:breakpoint, "the condition failed: {message}")
+    :no_breakpoint | :false_condition => none
+  }
 }
 
 // This is here for its claim: steps and breakpoints have no say in what a thread's turn computes.
