@@ -1,5 +1,6 @@
 import json
 import ./client { Client }
+import ./inspection { Page, ValueView }
 import ./model { Sample }
 
 const shop = `
@@ -36,6 +37,18 @@ fn Client.evaluate(edit self, expression: Str, thread: Int? = none, frame: Int =
   reply = json.parse(@send("evaluate", "{place}\"expression\":{json.quote(expression)}"))
   reply.at("result").at("value").as_text()
     else "{reply.at("error").at("code").text()}: {reply.at("error").at("message").text()}"
+}
+
+// Evaluates a list or a record in a thread's innermost frame.
+fn Client.handle_of(edit self, expression: Str, thread: Int) -> Int {
+  reply = @call("evaluate", "\"thread\":{thread},\"expression\":{json.quote(expression)}")
+  json.decode<ValueView>(reply).handle else panic("it has parts")
+}
+
+// Returns the value of each part, or else the error's code.
+fn Client.parts(edit self, handle: Int) -> List<Text> {
+  reply = @call("variables", "\"handle\":{handle}")
+  json.try_decode<Page>(reply)?.variables.map(view => view.value) else [reply]
 }
 
 fn Client.start(edit self, function: Str, arguments: List<Text>) {
@@ -176,22 +189,23 @@ test "only the call itself sees what it assigns, and nobody sees what it prints"
   expect client.run(1).starts_with(`{"event":"output","thread":1,"text":"1"}`)
 }
 
-test "a call's handle shows what it would return now, and changes nothing" {
+test "a call's handle shows what it returned, and changes nothing" {
   var client = Client.new(counter, ["next", "next"])
   expect client.evaluate("two()", 1) == "[1, 2]"
   expect client.call("variables", `"handle":1,"start":1`).contains(`"value":"2"`)
   expect client.run(2).contains(`"state":"finished","value":"1"`)
-  expect client.call("variables", `"handle":1,"start":1`).contains(`"value":"3"`)
+  expect client.call("variables", `"handle":1,"start":1`).contains(`"value":"2"`)
   expect client.evaluate("count") == "1"
 }
 
-test "a call that waits for another thread is given up, and so is its handle's" {
+test "a call that waits for another thread is given up, and its handle keeps its value" {
   var client = Client.new(counter, ["next", "next"])
   expect client.evaluate("wait_for(0)", 1) == "[0]"
   expect client.call("run", `"thread":2`) == "open"
   expect client.evaluate("wait_for(1)").starts_with("over_limit: ")
   expect client.wait().contains(`"state":"finished","value":"1"`)
-  expect client.call("variables", `"handle":1`) == "value_gone"
+  expect client.evaluate("wait_for(0)", 1).starts_with("over_limit: ")
+  expect client.parts(1) == ["0"]
   expect client.evaluate("wait_for(1)") == "[1]"
 }
 
@@ -214,4 +228,79 @@ test "a call gives the value or the message of a thread that's started just afte
     expect answer
       == (status.at("value").as_text() else "evaluation_error: {status.at("message").text()}")
   }
+}
+
+const listing = `
+  let total = 0
+  fn add(times) {
+    while times > 0 {
+      let seen = total
+      total = seen + 1
+      times = times - 1
+    }
+  }
+  fn rows(k) {
+    let l = []
+    while len(l) < k {
+      l = l + [{id: total + len(l)}]
+    }
+    return l
+  }
+  fn at_first(early, late) {
+    if total == 0 {
+      return early
+    }
+    return late
+  }
+  `
+
+fn two_adders() -> Client {
+  var client = Client.new(listing, [])
+  for _ in 0..2 { client.start("add", ["1"]) }
+  client
+}
+
+fn Client.step(edit self, id: Int) {
+  expect @call("run", "\"thread\":{id},\"step\":\"into\"") == "open"
+  expect @wait().contains("step")
+}
+
+test "a call's handles show the value that last came with it, and others show current values" {
+  var client = two_adders()
+  expect client.evaluate("rows(2)", 1) == "[\{id: 0}, \{id: 1}]"
+  expect ["rows(2)", "[total]"].map(source => client.handle_of(source, 1)) == [1, 2]
+  expect client.run(2).contains("finished")
+  expect client.parts(1) == [`{id: 0}`, `{id: 1}`]
+  expect [2, 3, 4].map(handle => client.parts(handle)) == [["1"], ["0"], ["1"]]
+
+  expect client.call("evaluate", `"thread":1,"expression":"rows(2)"`)
+    .ends_with(`"value":"[{id: 1}, {id: 2}]","count":2,"handle":1}`)
+  expect [3, 4].map(handle => client.parts(handle)) == [["1"], ["2"]]
+  expect client.parts(1) == [`{id: 1}`, `{id: 2}`]
+
+  client.step(1)
+  expect client.parts(each(1, 3)) == ["stale_handle"]
+}
+
+test "a call counts wherever it is in the expression, but len and str don't" {
+  (expression, expected) = each(
+    ("[total, rows(0)]", "0"),
+    ("[total, true or rows(0)]", "0"),
+    ("[total, len(str(total))]", "1"),
+  )
+  var client = two_adders()
+  handle = client.handle_of(expression, 1)
+  expect client.run(2).contains("finished")
+  expect client.parts(handle)[0] == expected
+}
+
+test "a call's handle keeps its value until another list or record comes with it" {
+  (late, outer, inner) =
+    each(("5", "[7]", "7"), ("1 / (1 - total)", "[7]", "7"), ("\{a: 8}", "8", "value_gone"))
+  var client = two_adders()
+  expect client.handle_of("at_first([[7]], {late})", 1) == 1
+  expect client.parts(1) == ["[7]"]
+  expect client.run(2).contains("finished")
+  _ = client.evaluate("at_first([[7]], {late})", 1)
+  expect (client.parts(1), client.parts(2)) == ([outer], [inner])
 }

@@ -350,6 +350,57 @@ fn sum(items) {
     client.close()
 
 
+ROWS = RACE.replace("is_open = false", "is_open = true") + """fn rows(k) {
+  let l = []
+  while len(l) < k {
+    l = l + [{id: total + len(l)}]
+  }
+  return l
+}
+fn keep(k) {
+  let kept = rows(k)
+  fail "kept"
+}
+"""
+
+
+def seconds_to_open_rows(client, handle, allowed):
+    began = time.monotonic()
+    rows = [row for start in (0, 1000, 2000)
+            for row in client.call("variables", handle=handle, start=start, count=1000)["variables"]]
+    assert len(rows) == 3000
+    for first in range(0, 3000, 10):
+        looks = [client.send("variables", handle=row["handle"]) for row in rows[first:first + 10]]
+        assert [client.reply(look)["variables"][0]["value"] for look in looks] == [str(first + n) for n in range(10)]
+        assert time.monotonic() - began < allowed, f"only {first + 10} rows were opened in {allowed:.1f} s"
+    return time.monotonic() - began
+
+
+def rows_of_a_call_beside_a_running_thread():
+    client = Client(ROWS)
+    keeper = client.start("keep", 3000)
+    assert client.call("run", thread=keeper)["message"] == "kept"
+    local = client.call("evaluate", thread=keeper, expression="kept")["handle"]
+    called = client.call("evaluate", thread=client.start("add", 1), expression="rows(3000)")["handle"]
+    client.send("run", thread=client.start("add", 10**9))
+    seconds_to_open_rows(client, called, allowed=5 + 3 * seconds_to_open_rows(client, local, allowed=120))
+    assert client.call("evaluate", expression="total > 0")["value"] == "true"
+    client.close()
+
+
+def calls_that_fill_a_threads_handles():
+    client = Client(ROWS)
+    first, second = client.start("add", 1), client.start("add", 1)
+    handles = [client.call("evaluate", thread=first, expression=f"rows({k})")["handle"] for k in range(3000, 3016)]
+    assert client.refusal("evaluate", thread=first, expression="rows(3016)") == "over_limit"
+    assert client.call("evaluate", thread=first, expression="rows(3000)")["handle"] == handles[0]
+    assert client.call("evaluate", thread=second, expression="rows(3016)")["handle"] == handles[-1] + 1
+    assert client.call("evaluate", expression="rows(3016)")["count"] == 3016
+    client.call("run", thread=first, step="into")
+    assert client.call("evaluate", thread=first, expression="rows(3016)")["count"] == 3016
+    client.close()
+
+
 def client_that_stops_reading():
     deaf = Client(COUNTER)
     chatterer = deaf.start("chatter")
@@ -377,6 +428,8 @@ def main():
         fullest_sessions()
         calls_that_never_return()
         largest_calls()
+        rows_of_a_call_beside_a_running_thread()
+        calls_that_fill_a_threads_handles()
         client_that_stops_reading()
 
         busy = Client(COUNTER)
