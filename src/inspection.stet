@@ -1,6 +1,6 @@
 // The calls that look at a stopped thread. They only read the debugger.
 import json { Json }
-import ./call_stack { Frame }
+import ./call_stack { CallStack, Frame }
 import ./debugger { Debugger }
 import ./handles { Handle, Handles, Origin, Target }
 import ./query { evaluate_query }
@@ -61,6 +61,9 @@ pub fn expand(
     some(target) => handles.only_adds_to(old handles, target.thread)
     none => fails and identical(handles, old handles)
   }
+
+  // A client may open thousands of handles, and a script's function may be slow.
+  claim never uses CallStack.advance
 
   id = handles.target(handle).thread
   parts = parts_of(debugger, handles, handle)

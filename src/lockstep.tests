@@ -47,8 +47,15 @@ fn PlainThread.status(self) -> Text {
 }
 
 // What a handle stands for: a path that starts among a frame's variables, or with no frame, among
-// the globals. The first `evaluated` of its names were sent as an expression.
-data Lead { thread: Int, frame: Int?, path: List<Text> = [], evaluated: Int = 0 }
+// the globals. The first `evaluated` of its names were sent as an expression. Or else the path
+// starts at what an expression with a `call` in it gave.
+data Lead {
+  thread: Int,
+  frame: Int?,
+  path: List<Text> = [],
+  evaluated: Int = 0,
+  call: Text? = none,
+}
 
 type Lockstep {
   client: Client,
@@ -62,6 +69,7 @@ type Lockstep {
   last_to_run: Int = 0,
   breakpoints: Map<Int, Trigger> = Map(),
   handles: Map<Int, Lead> = Map(),
+  call_values: Map<Lead, Datum> = Map(),  // What each such expression last gave.
   stale_handles: List<Int> = [],
 }
 
@@ -301,6 +309,7 @@ fn Lockstep.note_handle(edit self, handle: Int, lead: Lead) {
 
 // Returns none if another thread has removed it.
 fn Lockstep.value_of(self, lead: Lead) -> Datum? {
+  if lead.call is not none { return @call_values[Lead { ..lead, path: [] }].at(lead.path) }
   frame = lead.frame else return Datum.record(@globals).at(lead.path)
   calls = @threads[lead.thread].visit.calls
   var visible = copy calls[calls.size - 1 - frame].locals
@@ -400,9 +409,27 @@ fn Lockstep.evaluate_call(edit self, id: Int) {
   }
 }
 
+// Evaluates a list that has a call in it, beside a global that other threads change.
+fn Lockstep.evaluate_list_with_call(edit self, id: Int) {
+  if @threads[id].run is not none { return }
+  frame = @rng.below(@threads[id].visit.calls.size)
+  expression = "[box, f0(1)]"
+  reply =
+    @client.call("evaluate", "\"thread\":{id},\"frame\":{frame},\"expression\":\"{expression}\"")
+  :finished(result) = @sample.ending_alone(0, 1, @globals) else {
+    expect reply == "evaluation_error"
+    return
+  }
+
+  lead = Lead { thread: id, frame, call: expression }
+  @call_values[lead] = :list([@globals["box"], :int(result)])
+  @expect_view(json.decode<ValueView>(reply), expression, lead)
+}
+
 fn Lockstep.inspect(edit self, id: Int) {
-  match @rng.below(10) {
+  match @rng.below(11) {
     0 | 1 => @evaluate(id)
+    10 => @evaluate_list_with_call(id)
     2 if @rng.choice(@stale_handles) is some(handle) => {
       expect @client.call("variables", "\"handle\":{handle}") == "stale_handle"
     }

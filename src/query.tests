@@ -1,4 +1,5 @@
 import json
+import random
 import ./client { Client }
 import ./inspection { Page, ValueView }
 import ./model { Sample }
@@ -303,4 +304,62 @@ test "a call's handle keeps its value until another list or record comes with it
   expect client.run(2).contains("finished")
   _ = client.evaluate("at_first([[7]], {late})", 1)
   expect (client.parts(1), client.parts(2)) == ([outer], [inner])
+}
+
+// `blob` gives a list whose first item is its own size.
+const blobs = `
+  let size = 3
+  fn resize(wanted) {
+    size = wanted
+  }
+  fn blob(name) {
+    return [size, text(size - 3)]
+  }
+  fn text(n) {
+    if n == 0 {
+      return ""
+    }
+    let half = text(n / 2)
+    return half + half + ["", "x"][n % 2]
+  }
+  fn idle() {
+    while true {
+    }
+  }
+  `
+
+data Blob { thread: Int, size: Int }
+
+test "a call is refused just when its thread's handles would show over 200,000" (seed: u32) {
+  var client = Client.new(blobs, ["idle", "idle"]), rng = random.new(seed)
+  var handles = Map<(Int, Int), Int>(), shown = Map<Int, Blob>(), handle_count = 0
+  sizes = [20_000, 20_000, 20_000, 20_000, 19_999, 19_997, 3, 4]
+  for round in 0..100 {
+    size = sizes[rng.below(sizes.size)]
+    client.start("resize", ["{size}"])
+    expect client.run(3 + round).contains("finished")
+
+    thread = if rng.below(4) == 0 { 2 } else { 1 }
+    if rng.below(40) == 0 {
+      client.step(thread)
+      handles.retain((key, _) => key.0 != thread)
+      shown.retain((_, each) => each.thread != thread)
+    }
+
+    name = rng.below(16)
+    handle = handles.get((thread, name)) else handle_count + 1
+    others = shown.filter((other, each) => other != handle and each.thread == thread)
+    if others.values().sum(each => each.size) + size > 200_000 {
+      expect client.evaluate("blob({name})", thread).starts_with("over_limit: ")
+      expect client.evaluate("len(blob({name})) + len([size])", thread) == "3"
+    } else {
+      expect client.handle_of("blob({name})", thread) == handle
+      handles[(thread, name)] = handle
+      shown[handle] = Blob { thread, size }
+      handle_count = max(handle_count, handle)
+    }
+
+    expect client.parts(handle)[0]
+      == (shown.get(handle).map(each => "{each.size}") else "unknown_handle")
+  }
 }
