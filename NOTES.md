@@ -2,12 +2,9 @@
 
 ## Open questions about the spec
 
-- How long may an `evaluate`'s calls run? The ticket gives no limit, but rules 4 and 6 need one, since
-  a function may never return and there's no thread to kill. They get 10,000,000 units of work between
-  them, and then the reply is `over_limit`, even if they would have returned later.
-- Should a call in an `evaluate` see what an earlier one in the same expression assigned? Rule 10 says
-  that each gives what a thread started then would, so it doesn't: `[next_id(), next_id()]` gives one
-  id twice, where a script would get two.
+- When an expression with a call is evaluated again, what do the handles that were already given for its
+  parts show? I took "the value that last came with that handle" to mean the expression's handle. So
+  they show the new value's parts at once, and one whose part is no longer there gets `value_gone`.
 
 ## Rules that must always hold
 
@@ -63,9 +60,12 @@
 - A session's threads share its 50,000 handles. If one thread has them all, `stack` is refused for the
   others until it resumes or is killed.
 - A session that would take the process past `STET_MEMORY` is reset with no message.
-- The handle of an evaluated expression shows that expression's current value. While another thread's
+- The handle of an evaluated expression with no call shows its current value. While another thread's
   change makes it fail, or give something with no parts, the handle is refused with `value_gone`.
-  Its calls are made again for each `variables`, and passing the limit on work counts as failing.
+- An expression has a call in it even if `and` or `or` skips that call. `len` and `str` don't count.
+- If such an expression is evaluated again, and fails or gives no list or record, its handle keeps the
+  old value, which still counts toward the thread's 200,000. An answer with no handle never counts.
+- Two expressions are the same only if they're spelled the same, spaces and all.
 - A function that `evaluate` calls may assign to globals and print. By rule 3, only that call sees what
   it assigns, and what it prints is dropped.
 - Whether an `evaluate` passes the limit on work doesn't depend on the clock, or on earlier calls.

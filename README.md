@@ -105,6 +105,12 @@ every stopped thread that hasn't failed. Several `run` and `run_all` calls may b
 list or a record also has a `count` of its parts, and a `handle`. A handle works until its thread
 resumes or ends. One that leads into a global shows its current value, which other threads may change.
 
+The exception is an expression with a call of a script's function in it. Its handle, and those inside
+it, show the value that last came with that handle, so opening them repeats no call. Evaluating it again
+in the same frame makes the calls again, and a list or a record comes with the same handle. One thread's
+handles may show such values of size 200,000 in all, until it resumes. An `evaluate` that would pass
+that is refused with `over_limit`, and changes no handle.
+
 **Expressions** that you send can't assign, and only an `evaluate`'s can call the script's functions.
 If a condition fails or isn't a bool, the thread stops with the reason `breakpoint` and a `message`,
 and can be run again.
@@ -123,7 +129,8 @@ those arguments and run alone. But it isn't a thread: it has no id, and passes b
 **An error** has a `message` and a `code`: `bad_request`, `over_limit`, `server_full`,
 `compile_error` (with a `line`, from `load`), `evaluation_error`, `no_statement`, `unknown_function`,
 `unknown_thread`, `thread_ended`, `thread_running`, `thread_failed`, `unknown_frame`,
-`unknown_handle`, `stale_handle`, or `value_gone` if another thread has removed what a handle led to.
+`unknown_handle`, `stale_handle`, or `value_gone` if another thread, or a later `evaluate`, has removed
+what a handle led to.
 
 ## The language
 
@@ -182,6 +189,7 @@ variable, and copying, comparing or printing a large value counts for more. The 
 | A statement; a name; blocks inside each other | 1,000 tokens; 64 bytes; 32 |
 | A value | size 20,000, nested 32 deep |
 | All of one thread's values; all the globals | size 200,000 each |
+| All that one thread's handles show for expressions with calls | size 200,000 |
 | Calls inside each other | 1,000 |
 | All the function calls of one `evaluate` | 10,000,000 units of work |
 | A session's threads; breakpoints; handles | 32; 1,000; 50,000 |
@@ -227,10 +235,14 @@ That a whole race then comes out the same is only tested. So are the `finished` 
   it resumes with none. A handle that's gone never comes back, and `variables` refuses it.
 - For as long as its thread stays stopped, a handle names the same scope, part or expression. Other
   threads' turns don't change that thread's calls or locals.
+- `variables` never runs a script's function.
+- A value that's kept for a handle stays until another comes with that handle, or the handle goes. One
+  thread's kept values never pass size 200,000, and a refused `evaluate` changes no handle.
 
-What `variables` shows is only tested. A handle keeps no value: each `variables` finds it again, and
-repeats any calls in its expression. So once another thread changes a global, a handle may show
-something else, or be refused with `value_gone`.
+What `variables` shows is only tested. So are which expressions have their values kept, and that an
+`evaluate` is accepted whenever its value fits. Any other handle finds its value again for each
+`variables`. So once another thread changes a global, it may show something else, or be refused with
+`value_gone`.
 
 **Inspecting.** Proved:
 
@@ -294,5 +306,5 @@ is measured, and how much memory that takes, are only tested.
 - The JSON, the other limits, the timeouts, and that a session is served while others loop forever or
   stop reading. test/run.py drives the built server with many threads and sessions, with a race under
   heavy inspection, with one that's stopped together again and again, with the largest script, stack,
-  value and `run_all`, with evaluated calls that never return, and with a session whose threads,
+  value and `run_all`, with evaluated calls that never return or that give 3,000 rows, and with a session whose threads,
   breakpoints and handles are all at their limits.

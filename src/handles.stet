@@ -1,8 +1,10 @@
 // The numbers by which a client asks for the inside of a scope or a value. A handle says how to
-// find its value and doesn't hold it, so it costs little however large that value is.
+// find its value and doesn't hold it, so it costs little however large that value is. Only one for
+// an expression with a call in it has a snapshot of its value.
 import ./refusal { Refusal }
+import ./snapshots { Snapshots }
 import ./thread { ThreadId }
-import ./value { Key }
+import ./value { Key, Value }
 
 const max_handles = 50_000
 
@@ -13,6 +15,7 @@ pub type Origin =
   | locals(frame: Int)
   | globals
   | expression(frame: Int, source: Text)
+  | expression_with_call(frame: Int, source: Text)
   | part(parent: Handle, key: Key)
 
 pub data Target { thread: ThreadId, origin: Origin }
@@ -21,10 +24,25 @@ pub data Target { thread: ThreadId, origin: Origin }
 pub type Handles {
   pub readonly targets: Map<Handle, Target> = Map(),
   by_target: Map<Target, Handle> = Map(),
+  snapshots: Map<ThreadId, Snapshots> = Map(),
   pub readonly next: Handle = 1,
 }
   claim every handle, _ in @targets { handle < @next }
   claim every target, handle in @by_target { @targets.get(handle) == target }
+
+  // A snapshot goes when its handle does.
+  claim every id: ThreadId, handle: Handle {
+    if @snapshot(id, handle) is not none { @targets.get(handle)?.thread == id }
+  }
+
+  // Until then, only another value that comes with that handle replaces it.
+  claim every method except [grant_with_snapshot] {
+    every id: ThreadId, handle: Handle {
+      if @targets.has(handle) {
+        identical(@snapshot(id, handle), (old self).snapshot(id, handle))
+      }
+    }
+  }
 
 // Every handle that works now is either new, or already meant the same thing earlier.
 pub spec fn Handles.revives_none_of(self, earlier: Handles) -> Bool {
@@ -59,6 +77,34 @@ pub fn Handles.grant(edit self, target: Target) -> Handle fails Refusal {
   handle
 }
 
+// Grants a handle that shows this value, until it's granted with another.
+pub fn Handles.grant_with_snapshot(edit self, target: Target, take shown: Value) -> Handle
+    fails Refusal {
+  claim if succeeds { @targets.get(result) == target }
+  claim @only_adds_to(old self, target.thread)
+  claim if fails { identical(self, old self) }
+  claim every id: ThreadId, handle: Handle {
+    if succeeds and id == target.thread and handle == result {
+      identical(@snapshot(id, handle), some(shown))
+    } else {
+      identical(@snapshot(id, handle), (old self).snapshot(id, handle))
+    }
+  }
+
+  // This comes first, so that a refusal leaves no new handle behind.
+  empty = Snapshots.new()
+  kept = @snapshots.get(target.thread) else empty
+  kept.require_room(@by_target.get(target) else @next, shown)
+
+  handle = @grant(target)
+  @snapshots.get_or_insert(target.thread, empty).set(handle, shown)
+  handle
+}
+
+pub fn Handles.snapshot(self, id: ThreadId, handle: Handle) -> Value? {
+  (try @snapshots.get(id)).values.get(handle)
+}
+
 pub fn Handles.target(self, handle: Handle) -> Target fails Refusal {
   if @targets.get(handle) is some(target) { return target }
   if 1 <= handle < @next {
@@ -71,9 +117,11 @@ pub fn Handles.target(self, handle: Handle) -> Target fails Refusal {
 pub fn Handles.release(edit self, ids: [ThreadId]) {
   @targets.retain((_, target) => not ids.has(target.thread))
   @by_target.retain((target, _) => not ids.has(target.thread))
+  @snapshots.retain((id, _) => not ids.has(id))
 }
 
 pub fn Handles.release_all(edit self) {
   @targets.clear()
   @by_target.clear()
+  @snapshots.clear()
 }

@@ -7,6 +7,7 @@ import ./query { evaluate_query }
 import ./refusal { Refusal }
 import ./thread { ThreadId }
 import ./value { Key, Value }
+import ./watch { evaluate_once }
 
 pub data FrameView { frame: Int, function: Text, line: Int, locals: Handle }
 pub data StackView { frames: List<FrameView>, globals: Handle }
@@ -72,8 +73,12 @@ pub fn expand(
     invariant handles.only_adds_to(old handles, id)
 
     (key, part) = parts[index]
-    target = Target { thread: id, origin: :part(handle, key) }
-    variables.push(view_with_handle(key.label(), part, target, edit handles))
+    var view = view_of(key.label(), part)
+    if view.count is not none {
+      view.handle = handles.grant(Target { thread: id, origin: :part(handle, key) })
+    }
+
+    variables.push(view)
   }
 
   Page { variables, total: parts.size }
@@ -83,25 +88,31 @@ pub fn evaluate_in_frame(
   debugger: Debugger,
   edit handles: Handles,
   id: ThreadId,
-  frame: Int,
+  number: Int,
   source: Str,
 ) -> ValueView fails Refusal {
   claim handles.only_adds_to(old handles, id)
-  claim debugger.is_stopped(id) or (fails and identical(handles, old handles))
+  claim debugger.is_stopped(id) or fails
+  claim if fails { identical(handles, old handles) }
 
-  target = Target { thread: id, origin: :expression(frame, source) }
-  view_with_handle(source, value_in_frame(debugger, id, frame, source), target, edit handles)
+  frame = frame_of(debugger, id, number)
+  names = frame.function.local_names(frame.line)
+  answer = evaluate_query(source, names, frame.locals, debugger.script)
+  var view = view_of(source, answer.value)
+  if view.count is none { return view }
+  view.handle = if answer.has_call {
+    target = Target { thread: id, origin: :expression_with_call(number, source) }
+    handles.grant_with_snapshot(target, answer.value)
+  } else {
+    handles.grant(Target { thread: id, origin: :expression(number, source) })
+  }
+
+  view
 }
 
 // This works while every thread is running. It gives no handle, as no thread would release it.
 pub fn evaluate_globally(debugger: Debugger, source: Str) -> ValueView fails Refusal {
-  view_of(source, evaluate_query(source, [], [], debugger.script))
-}
-
-fn value_in_frame(debugger: Debugger, id: ThreadId, number: Int, source: Str) -> Value {
-  frame = frame_of(debugger, id, number)
-  names = frame.function.local_names(frame.line)
-  evaluate_query(source, names, frame.locals, debugger.script)
+  view_of(source, evaluate_query(source, [], [], debugger.script).value)
 }
 
 fn view_of(name: Str, shown: Value) -> ValueView {
@@ -111,12 +122,6 @@ fn view_of(name: Str, shown: Value) -> ValueView {
     value: shown.preview(),
     count: shown.part_count(),
   }
-}
-
-fn view_with_handle(name: Str, shown: Value, target: Target, edit handles: Handles) -> ValueView {
-  var view = view_of(name, shown)
-  if view.count is not none { view.handle = handles.grant(target) }
-  view
 }
 
 // Finds what a handle stands for now. Other threads may have changed a global since it was granted.
@@ -129,10 +134,18 @@ fn parts_of(debugger: Debugger, handles: Handles, handle: Handle) -> List<(Key, 
       named(frame.function.local_names(frame.line), frame.locals)
     }
     :expression(number, source) => {
+      frame = frame_of(debugger, target.thread, number)
+      names = frame.function.local_names(frame.line)
+
       // It worked when the handle was granted, so only a change to a global can make it fail now.
-      whole = value_in_frame(debugger, target.thread, number, source) catch _ { fail gone() }
+      whole = evaluate_once(source, names, frame.locals, debugger.script.globals) catch _ {
+        fail gone()
+      }
+
       whole.parts() else fail gone()
     }
+    :expression_with_call(_, _) => handles.snapshot(target.thread, handle)?.parts()
+      else panic("this handle came with a list or a record")
     :part(parent, key) => {
       // allow(may-not-terminate): a handle has only as many ancestors as a value has levels
       siblings = parts_of(debugger, handles, parent)

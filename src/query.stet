@@ -12,11 +12,17 @@ import ./work { Meter }
 // For all of a query's calls together. A function may never return, and everything else waits.
 const max_work = 10_000_000
 
-pub fn evaluate_query(source: Str, local_names: [Text], locals: [Value], script: Script) -> Value
+// A call counts even if it was skipped, since it might not be another time.
+pub data Answer { value: Value, has_call: Bool }
+
+pub fn evaluate_query(source: Str, local_names: [Text], locals: [Value], script: Script) -> Answer
     fails Refusal {
-  run_query(compile_query(source, local_names, script), locals, script) catch ScriptError(e) {
+  code = compile_query(source, local_names, script)
+  value = run_query(code, locals, script) catch ScriptError(e) {
     fail Refusal { code: :evaluation_error, message: e.message }
   }
+
+  Answer { value, has_call: code.any(instruction => instruction is :call(_, _)) }
 }
 
 fn compile_query(source: Str, local_names: [Text], script: Script) -> List<Instruction> {
