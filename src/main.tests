@@ -204,17 +204,57 @@ test "part of a line is kept for its end, but not forever" {
   })
 }
 
-test "a client that stops reading is disconnected, and others are served meanwhile" {
+const chatter = `
+  fn chatter(padding) {
+    let i = 0
+    while true {
+      print "working on item " + str(i) + padding
+      i = i + 1
+    }
+  }
+  `
+
+// Long lines soon fill the connection.
+const padding = ".".repeat(500)
+
+// Runs the chatter by call 3, and sends `next` in the same write. Returns what came back first.
+fn start_chatter(connection: Str, next: Str = "") -> List<u8> {
+  _ = send(connection, [
+    `{"id":1,"call":"load","source":` + json.quote(chatter) + "}",
+    `{"id":2,"call":"start","function":"chatter","args":[` + json.quote("\"{padding}\"") + "]}",
+  ])
+  read_a_little(connection, `{"id":3,"call":"run","thread":1}` + "\n" + next)
+}
+
+fn read_a_little(connection: Str, sent: Str = "") -> List<u8> {
+  reply = write_bytes_until(connection, sent, 1s, _ => true)
+  expect not reply.is_closed()
+  copy reply.bytes()
+}
+
+const pause = `{"id":4,"call":"pause","thread":1}` + "\n"
+
+// Reads to the end, and checks that every item came in order, and then the two replies.
+fn expect_paused(connection: Str, earlier: [u8]) {
+  rest = write_bytes(connection, "", 1s)
+  expect not rest.is_closed()
+  all = (earlier + rest.bytes()).utf8_lossy()
+  lines = all.lines().map(line => json.parse(line))
+  items = lines[..lines.size - 2].map(line => line.at("text").text())
+  expect items == List.filled_by(items.size, i => "working on item {i}{padding}")
+  expect lines.last_items(2)
+      .map(line => (line.at("id").int(), line.at("result").at("reason").text()))
+    == [(3, "pause"), (4, "pause")]
+}
+
+test "a client that stops reading keeps its session, and others are served meanwhile" {
   with_server(() => {
-    chatter = "fn chatter() \{\nwhile true \{\nprint \"{"x".repeat(1000)}\"\n}\n}"
-    _ = send("deaf", [
-      `{"id":1,"call":"load","source":` + json.quote(chatter) + "}",
-      `{"id":2,"call":"start","function":"chatter"}`,
-    ])
-    _ = write_bytes_until("deaf", `{"id":3,"call":"run","thread":1}` + "\n", 1s, _ => true)
+    var received = start_chatter("deaf")
     expect send("other", [hello]) == [hello_reply]
-    wait(2m)
-    expect write_bytes("deaf", "", 20ms).is_closed()
+    wait(90s)
+    expect send("other", [hello]) == [hello_reply]
+    received += read_a_little("deaf", pause)
+    expect_paused("deaf", received)
   })
 }
 
