@@ -1,5 +1,6 @@
 // These tests run the real main on a simulated network and clock.
 import json
+import net
 import tasks
 import server/scenarios { checkpoint, send_sigterm, wait, write_bytes, write_bytes_until }
 
@@ -205,56 +206,85 @@ test "part of a line is kept for its end, but not forever" {
 }
 
 const chatter = `
-  fn chatter(padding) {
+  fn chatter() {
     let i = 0
     while true {
-      print "working on item " + str(i) + padding
+      print "working on item " + str(i)
       i = i + 1
     }
   }
   `
 
-// Long lines soon fill the connection.
-const padding = ".".repeat(500)
-
-// Runs the chatter by call 3, and sends `next` in the same write. Returns what came back first.
-fn start_chatter(connection: Str, next: Str = "") -> List<u8> {
-  _ = send(connection, [
-    `{"id":1,"call":"load","source":` + json.quote(chatter) + "}",
-    `{"id":2,"call":"start","function":"chatter","args":[` + json.quote("\"{padding}\"") + "]}",
-  ])
-  read_a_little(connection, `{"id":3,"call":"run","thread":1}` + "\n" + next)
-}
-
-fn read_a_little(connection: Str, sent: Str = "") -> List<u8> {
-  reply = write_bytes_until(connection, sent, 1s, _ => true)
-  expect not reply.is_closed()
-  copy reply.bytes()
+// Runs the chatter by call 3, and sends `next` in the same write. Unlike a named connection, this
+// one reads only when it's told to.
+fn start_chatter(next: Str = "") -> net.Conn {
+  socket = net.connect("127.0.0.1", 8090)
+  socket.add(
+    [
+      `{"id":1,"call":"load","source":` + json.quote(chatter) + "}",
+      `{"id":2,"call":"start","function":"chatter"}`,
+      `{"id":3,"call":"run","thread":1}`,
+      next,
+    ].join("\n")
+  )
+  wait(1s)
+  socket
 }
 
 const pause = `{"id":4,"call":"pause","thread":1}` + "\n"
 
-// Reads to the end, and checks that every item came in order, and then the two replies.
-fn expect_paused(connection: Str, earlier: [u8]) {
-  rest = write_bytes(connection, "", 1s)
-  expect not rest.is_closed()
-  all = (earlier + rest.bytes()).utf8_lossy()
-  lines = all.lines().map(line => json.parse(line))
-  items = lines[..lines.size - 2].map(line => line.at("text").text())
-  expect items == List.filled_by(items.size, i => "working on item {i}{padding}")
-  expect lines.last_items(2)
-      .map(line => (line.at("id").int(), line.at("result").at("reason").text()))
+// Reads as far as the pause's reply, with a delay before each read. Returns how many items came
+// first.
+fn items_before_pause(socket: net.Conn, read_size: Int, delay: Duration) -> Int {
+  var received = List<u8>()
+  while not received.last_items(200).contains(`{"id":4,`) or received.last() != '\n' {
+    wait(delay)
+    expect Net.read(socket, edit received, read_size) is :ok(_)
+  }
+
+  lines = received.utf8_lossy().lines().map(line => "{line}")
+  items = lines[2..lines.size - 2]
+  for i, line in items {
+    expect line == `{"event":"output","thread":1,"text":` + "\"working on item {i}\"}"
+  }
+
+  replies = lines.last_items(2).map(line => json.parse(line))
+  expect replies.map(reply => (reply.at("id").int(), reply.at("result").at("reason").text()))
     == [(3, "pause"), (4, "pause")]
+  items.size
 }
 
 test "a client that stops reading keeps its session, and others are served meanwhile" {
   with_server(() => {
-    var received = start_chatter("deaf")
-    expect send("other", [hello]) == [hello_reply]
+    deaf = start_chatter()
     wait(90s)
     expect send("other", [hello]) == [hello_reply]
-    received += read_a_little("deaf", pause)
-    expect_paused("deaf", received)
+    deaf.add(pause)
+
+    // The thread waited for the client after one slice, which is 10,000 turns.
+    expect items_before_pause(deaf, 64 << 10, 0s) == 3333
+  })
+}
+
+// The server may have read only the start of the pause when it has to wait for the client.
+test "however slowly a client reads, it loses no output and no reply" {
+  with_server(() => {
+    line = " ".repeat(each(0, 20_000)) + pause
+    cut = each(0, 1, line.size - 1)
+    slow = start_chatter(line[..cut])
+    slow.add(line[cut..])
+    _ = items_before_pause(slow, each(1000, 64 << 10), each(1s, 61s, 24h))
+  })
+}
+
+test "a shutdown doesn't wait for a client that has stopped reading" {
+  with_server(() => {
+    _deaf = start_chatter()
+    wait(1h)
+    since = checkpoint()
+    send_sigterm()
+    expect since.exit_codes() == [0]
+    expect checkpoint().at - since.at <= 4000
   })
 }
 
