@@ -28,14 +28,17 @@
 9. Every `run_all` is answered exactly once, and by then none of its members is running.
 10. A value that `evaluate` gives for a call is the one that a thread would return, if it were started
     then on that function with those arguments, and run alone.
+11. A client is never disconnected for reading slowly, or for not reading. It holds up only its own
+    session, and its output doesn't pile up in the server.
 
 ## Other rules
 
 - Rules 4, 6 and 9 hold while the connection is open and the client reads. Closing it, or shutting the
   server down, drops the open calls unanswered.
-- A client that stops reading holds up only its own session, and is disconnected after 60 seconds
-  without progress. So is one that's silent for that long in the middle of a line. Between lines it
-  may be silent forever.
+- A client that's silent for 60 seconds in the middle of a line is disconnected. Between lines it may
+  be silent forever.
+- While the server waits for a client to read, it reads no calls from it. So a client that keeps
+  writing and never reads ends up waiting too, for good.
 - A request with an unknown field is refused, so that a misspelled `condition` isn't ignored.
 - So is one that repeats a name, or has half of a surrogate pair, and the session goes on. If the `id`
   is repeated, the refusal has the last one.

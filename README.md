@@ -71,6 +71,13 @@ marks an optional field.
 | `variables` | `handle`, `start`?, `count`? | Lists `count` of a handle's parts (100 unless you say), skipping `start` | `variables`, and their `total` |
 | `evaluate` | `expression`, `thread`?, `frame`? | Evaluates in a stopped thread's frame (0 unless you say). With no `thread` it sees only globals, works at any time and gives no handle | A variable |
 
+**Replies wait behind output.** Replies and events share the connection, in order. If threads print
+faster than you read, the server makes that session wait, and never disconnects you for it. But a reply,
+even to a `pause`, comes after all the output that's already on its way. That's typically about 500 KB,
+or 6,000 to 8,000 short lines, which takes over a minute at 100 lines a second. It can be several
+megabytes if the lines are long, or if your system has enlarged its receive buffer. So read ahead of what
+you draw: take messages off the connection as fast as they come, and queue or drop the output yourself.
+
 **A status** has the `thread` and its `state`: `running`, `stopped`, `finished` (with the returned
 `value`) or `killed`. A stopped one has a `function`, a `line` and a `reason`: `entry`, `step`,
 `breakpoint`, `pause`, `held` or `error` (with a `message`). After an error a thread can be inspected
@@ -304,7 +311,8 @@ is measured, and how much memory that takes, are only tested.
 - That racing threads give the same output whether or not they have conditions that stay false.
 - That what racing threads print never shows a true condition without a stop for it, or two stops.
 - The JSON, the other limits, the timeouts, and that a session is served while others loop forever or
-  stop reading. test/run.py drives the built server with many threads and sessions, with a race under
+  stop reading. So is that a slow reader loses nothing, which slow/readers.py also tries in real time,
+  outside the gate. test/run.py drives the built server with many threads and sessions, with a race under
   heavy inspection, with one that's stopped together again and again, with the largest script, stack,
   value and `run_all`, with evaluated calls that never return or that give 3,000 rows, and with a session whose threads,
   breakpoints and handles are all at their limits.

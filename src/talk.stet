@@ -19,6 +19,7 @@ pub const options: listener.Options = listener.Options {
   shutdown_timeout: 4s,
   idle_timeout: forever,  // A person may look at a stopped thread for hours.
   read_timeout: 60s,
+  write_timeout: forever,     // A client that reads slowly looks just like one that has stopped.
   queues_new_callers: false,  // A busy session may never end, so nobody should wait for one to.
   files_per_connection: 0,
   memory_per_connection: 4 << 20,
