@@ -247,6 +247,13 @@ const listing = `
     }
     return l
   }
+  fn padded(n) {
+    let t = "END"
+    while len(t) < n {
+      t = "x" + t
+    }
+    return t
+  }
   fn at_first(early, late) {
     if total == 0 {
       return early
@@ -304,6 +311,17 @@ test "a call's handle keeps its value until another list or record comes with it
   expect client.run(2).contains("finished")
   _ = client.evaluate("at_first([[7]], {late})", 1)
   expect (client.parts(1), client.parts(2)) == ([outer], [inner])
+}
+
+test "an evaluated text is whole, and other values are cut" {
+  var client = two_adders()
+  thread: Int? = each(none, some(1))
+  expect client.evaluate("padded(203)", thread) == "\"{"x".repeat(200)}END\""
+  all_rows = client.evaluate("str(rows(40))", thread)
+  expect all_rows.size == 392 and all_rows.ends_with(`{id: 39}]"`)
+  expect client.evaluate("rows(40)", thread) == "{all_rows[1..121]}…"
+  expect client.evaluate("[padded(203)]", thread) == "[\"{"x".repeat(118)}…"
+  expect client.parts(client.handle_of("[padded(203)]", 1)) == ["\"{"x".repeat(119)}…"]
 }
 
 // `blob` gives a list whose first item is its own size.
