@@ -322,7 +322,9 @@ fn Lockstep.value_of(self, lead: Lead) -> Datum? {
 
 fn Lockstep.expect_view(edit self, view: ValueView, name: Str, lead: Lead) {
   expected = @value_of(lead) else panic("only a value that exists is shown")
-  expect (view.name, view.type_name, view.value) == (name, expected.type_name(), expected.preview())
+  is_whole = expected is :text(_) and lead.evaluated == lead.path.size
+  shown = if is_whole { expected.source() } else { expected.preview() }
+  expect (view.name, view.type_name, view.value) == (name, expected.type_name(), shown)
   expect view.count == expected.parts()?.size
   expect (view.handle is none) == (view.count is none)
   if view.handle is some(handle) { @note_handle(handle, lead) }
