@@ -108,9 +108,10 @@ every stopped thread that hasn't failed. Several `run` and `run_all` calls may b
   `step` is given, or `thread` isn't a member. Otherwise the first listed thread that `run` would
   refuse gives its error. A refused call resumes nothing.
 
-**A variable** has a `name`, a `type` and a `value`, which is a preview that's cut at 120 bytes. A
-list or a record also has a `count` of its parts, and a `handle`. A handle works until its thread
-resumes or ends. One that leads into a global shows its current value, which other threads may change.
+**A variable** has a `name`, a `type` and a `value`, which is a preview that's cut at 120 bytes.
+When an `evaluate` gives a text, though, its `value` is whole, and quoted in the same way. A list or a
+record also has a `count` of its parts, and a `handle`. A handle works until its thread resumes or ends.
+One that leads into a global shows its current value, which other threads may change.
 
 The exception is an expression with a call of a script's function in it. Its handle, and those inside
 it, show the value that last came with that handle, so opening them repeats no call. Evaluating it again

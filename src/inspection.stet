@@ -98,7 +98,7 @@ pub fn evaluate_in_frame(
   frame = frame_of(debugger, id, number)
   names = frame.function.local_names(frame.line)
   answer = evaluate_query(source, names, frame.locals, debugger.script)
-  var view = view_of(source, answer.value)
+  var view = view_of_answer(source, answer.value)
   if view.count is none { return view }
   view.handle = if answer.has_call {
     target = Target { thread: id, origin: :expression_with_call(number, source) }
@@ -112,7 +112,14 @@ pub fn evaluate_in_frame(
 
 // This works while every thread is running. It gives no handle, as no thread would release it.
 pub fn evaluate_globally(debugger: Debugger, source: Str) -> ValueView fails Refusal {
-  view_of(source, evaluate_query(source, [], [], debugger.script).value)
+  view_of_answer(source, evaluate_query(source, [], [], debugger.script).value)
+}
+
+// A text has no handle, so this is the only way to see all of one.
+fn view_of_answer(source: Str, shown: Value) -> ValueView {
+  var view = view_of(source, shown)
+  if shown is :text(_) { view.value = shown.written() }
+  view
 }
 
 fn view_of(name: Str, shown: Value) -> ValueView {

@@ -117,7 +117,11 @@ pub fn Value.part_count(self) -> Size? {
 
 // What `print` and `str` give: a text as it is, and anything else as a script would write it.
 pub fn Value.printed(self) -> Text {
-  if self is :text(text) { return text.value }
+  if self is :text(text) { text.value } else { @written() }
+}
+
+// The whole value, as a script would write it.
+pub fn Value.written(self) -> Text {
   var out = ""
   @write(edit out, Int.max_value())
   out
