@@ -22,6 +22,13 @@ const script = `
   fn bad() {
     fail "no"
   }
+  fn rows(k) {
+    let l = []
+    while len(l) < k {
+      l = l + [{id: total + len(l)}]
+    }
+    return l
+  }
   `
 
 // Starts a thread for each call, such as `add(2)`.
@@ -101,6 +108,15 @@ test "members run to their ends, and each says when it finishes" {
 
   expect client.total() == "3"
   expect client.call("run_all", "") == "bad_request"
+}
+
+test "a long result is whole, in a status and in a finished event" {
+  var client = started(["rows(40)"])
+  rows = "[{List.filled_by(40, id => "\{id: {id}}").join(", ")}]"
+  expect rows.size == 390
+  expect briefs(client.run(1)) == ["1 finished {rows}"]
+  client.start("rows(40)")
+  expect client.run_all() == ["finished of 2: {rows}", "2 finished {rows}"]
 }
 
 test "one member's breakpoint holds the others, and the race goes on from there" {
