@@ -1,4 +1,5 @@
 import ./client { Client }
+import ./datum { Datum }
 import ./inspection { StackView }
 
 const script = `
@@ -117,6 +118,16 @@ test "a long result is whole, in a status and in a finished event" {
   expect briefs(client.run(1)) == ["1 finished {rows}"]
   client.start("rows(40)")
   expect client.run_all() == ["finished of 2: {rows}", "2 finished {rows}"]
+}
+
+test "whatever a thread returns, the client gets all of it" (piece: Text, count: u8, number: i32) {
+  text = Datum.text(piece.first_bytes(60).repeat(Int(count)))
+  numbers = Datum.list(List.filled(Int(count), Datum.int(number)))
+  record = Datum.record(Map.of_pairs([("a", numbers), ("b", Datum.list([text, :nil]))]))
+  returned = each(text, numbers, record).source()
+  var client = Client.new("fn main() \{\nreturn {returned}\n}", ["main", "main"])
+  expect briefs(client.run(1)) == ["1 finished {returned}"]
+  expect client.run_all() == ["finished of 2: {returned}", "2 finished {returned}"]
 }
 
 test "one member's breakpoint holds the others, and the race goes on from there" {
