@@ -81,7 +81,8 @@ you draw: take messages off the connection as fast as they come, and queue or dr
 **A status** has the `thread` and its `state`: `running`, `stopped`, `finished` (with the returned
 `value`) or `killed`. A stopped one has a `function`, a `line` and a `reason`: `entry`, `step`,
 `breakpoint`, `pause`, `held` or `error` (with a `message`). After an error a thread can be inspected
-and killed, but not run.
+and killed, but not run. A returned `value` is whole, here and in a `finished` event, and is written as a
+script would write it. That can take about 440 KB.
 
 **Steps.** A thread stops before a statement, or in a caller just after a return. `into` goes to the
 next such place. `over` goes to the next statement of the current call, and `out` passes them all.

@@ -249,7 +249,7 @@ pub fn Thread.status(self) -> Status {
       line: @stack.top().line,
       message,
     }
-    :finished(returned) => Status { thread: @id, state: :finished, value: returned.preview() }
+    :finished(returned) => Status { thread: @id, state: :finished, value: returned.written() }
     :killed => Status { thread: @id, state: :killed }
   }
 }

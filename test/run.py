@@ -254,6 +254,34 @@ fn grind() {
     client.close()
 
 
+def longest_results():
+    client = Client("""fn numbers() {
+  let m = -9223372036854775807 - 1
+  let w = [%s]
+  while len(w) < 19999 {
+    w = w + [%s]
+  }
+  return w
+}
+fn quotes() {
+  let t = ""
+  while len(t) < 19999 {
+    t = t + "\\""
+  }
+  return t
+}""" % ("m, " * 99, "m, " * 100))
+    for _ in range(32):
+        client.start("numbers")
+    assert [status["value"] for status in client.call("run_all")["threads"]] == [str([-2**63] * 19999)] * 32
+    text = client.call("run", thread=client.start("quotes"))["value"]
+    assert text == json.dumps('"' * 19999)
+    client.close()
+
+    client = Client("let t = " + text)
+    assert client.call("evaluate", expression="t")["value"] == text
+    client.close()
+
+
 def lets(count):
     return "".join(f"let v{index}=1\n" for index in range(count))
 
@@ -424,6 +452,7 @@ def main():
         largest_script()
         deepest_stack()
         largest_value_and_slowest_statement()
+        longest_results()
         locals_that_have_left_scope()
         fullest_sessions()
         calls_that_never_return()
