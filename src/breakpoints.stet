@@ -24,6 +24,8 @@ spec fn Breakpoints.differs_only_at(self, earlier: Breakpoints, line: Int) -> Bo
 
 pub fn Breakpoints.new() -> Breakpoints { Breakpoints {} }
 
+pub fn Breakpoints.is_empty(self) -> Bool { @conditions.is_empty() }
+
 // Replaces any breakpoint that the line already has.
 pub fn Breakpoints.set(edit self, script: Script, line: Int, condition: Text?) fails Refusal {
   claim if succeeds {

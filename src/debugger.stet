@@ -576,6 +576,9 @@ fn Debugger.check_again(edit self, id: ThreadId) -> Bool {
 
   claim @only_holds_beside(old self, id)
 
+  // This runs on every turn, and finding the thread takes a good part of one.
+  if @breakpoints.is_empty() { return false }
+
   run = @threads[id].current_run()
   if not @threads[id].check_again(@breakpoints, @script.globals) { return false }
   _ = @report_stop(id, run)
