@@ -10,7 +10,7 @@ several threads at once, and stops them together.
 
 Each connection is a session of its own, which ends when you close either side of it. There's no
 sign-in, so listen only where you trust the callers. A session that fills every limit below can take
-about 1.2 GB. Set `STET_MEMORY=2G`, say, to end a session before the process passes that. Sessions
+about 1.8 GB. Set `STET_MEMORY=2G`, say, to end a session before the process passes that. Sessions
 share one core, and every call waits for the statements that are under way. One that copies the
 largest lists hundreds of times can take most of a second. Calls and threads also wait for an
 `evaluate`, which takes about 0.1 to 0.3 seconds to give up on a function that never returns.
