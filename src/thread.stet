@@ -104,12 +104,13 @@ pub fn Thread.hold(edit self) {
 
 pub fn Thread.kill(edit self) { @state = :killed }
 
-pub fn Thread.verdict(self, breakpoints: Breakpoints, globals: Globals) -> Verdict {
+fn Thread.verdict(self, breakpoints: Breakpoints, globals: Globals) -> Verdict {
   breakpoints.verdict(@stack.top().line, @stack.top().locals, globals)
 }
 
 pub spec fn Thread.must_stop_first(self, breakpoints: Breakpoints, globals: Globals) -> Bool {
-  @needs_second_check and @verdict(breakpoints, globals).stops()
+  @needs_second_check
+    and breakpoints.verdict(@stack.top().line, @stack.top().locals, globals).stops()
 }
 
 // Other threads may have made a condition true since this one arrived. Returns whether the thread
@@ -148,12 +149,12 @@ pub fn Thread.advance(
   // Each arrival at a statement stops at a breakpoint just when that line's verdict says so.
   claim (@state is :stopped(:breakpoint, _))
     == (last CallStack.advance returned :arrived(:statement)
-      and @verdict(breakpoints, globals).stops())
+      and breakpoints.verdict(@stack.top().line, @stack.top().locals, globals).stops())
 
   // It's checked again just when that line has a breakpoint that didn't stop it.
   claim @needs_second_check
     == (last CallStack.advance returned :arrived(:statement)
-      and @verdict(breakpoints, globals) is :false_condition)
+      and breakpoints.verdict(@stack.top().line, @stack.top().locals, globals) is :false_condition)
 
   :running(run) = copy @state else panic("only a running thread takes a turn")
 
