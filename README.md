@@ -312,9 +312,10 @@ is measured, and how much memory that takes, are only tested.
   `and` and `or`. The others, calls with several arguments, and the wording of errors have example tests.
 - That racing threads give the same output whether or not they have conditions that stay false.
 - That what racing threads print never shows a true condition without a stop for it, or two stops.
+- That a slow reader keeps its session and loses nothing, on a simulated network. slow/readers.py, which
+  the gate doesn't run, tries that in real time.
 - The JSON, the other limits, the timeouts, and that a session is served while others loop forever or
-  stop reading. So is that a slow reader loses nothing, which slow/readers.py also tries in real time,
-  outside the gate. test/run.py drives the built server with many threads and sessions, with a race under
+  stop reading. test/run.py drives the built server with many threads and sessions, with a race under
   heavy inspection, with one that's stopped together again and again, with the largest script, stack,
-  value and `run_all`, with evaluated calls that never return or that give 3,000 rows, and with a session whose threads,
-  breakpoints and handles are all at their limits.
+  value and `run_all`, with evaluated calls that never return or that give 3,000 rows, and with a
+  session whose threads, breakpoints and handles are all at their limits.
