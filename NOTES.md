@@ -1,11 +1,5 @@
 # Notes
 
-## Open questions about the spec
-
-- When an expression with a call is evaluated again, what do the handles that were already given for its
-  parts show? I took "the value that last came with that handle" to mean the expression's handle. So
-  they show the new value's parts at once, and one whose part is no longer there gets `value_gone`.
-
 ## Rules that must always hold
 
 1. Stepping over a call never stops inside it, unless a breakpoint, an error or a pause intervenes.
@@ -13,8 +7,8 @@
 2. A variable handle is refused once its thread resumes, and never works again.
 3. Inspecting values never changes what the script computes. It changes no value, no thread and no
    thread's turn, and no thread moves between calls that the server reads together.
-4. Every call is answered exactly once. A run call stays open until its thread stops, and then says
-   where and why.
+4. Every call is answered exactly once. A `run` or a `run_all` stays open until none of its threads is
+   running, and then says where and why each one stopped.
 5. A thread stops at a breakpoint whenever it gets there with the condition true, and never for a
    condition that is false. If a line has had the same breakpoint since a thread arrived, the thread
    never begins that statement with the condition true unless it has stopped there for it.
@@ -25,50 +19,57 @@
    order, the same results and the same globals. That's so whatever breakpoints, steps and pauses come
    between, and however long I wait or inspect.
 8. Once one member of a `run_all` stops, no member moves until I resume it.
-9. Every `run_all` is answered exactly once, and by then none of its members is running.
-10. A value that `evaluate` gives for a call is the one that a thread would return, if it were started
-    then on that function with those arguments, and run alone.
-11. A client is never disconnected for reading slowly, or for not reading. It holds up only its own
+9. A value that `evaluate` gives for a call is the one that a thread would return, if it were started
+   then on that function with those arguments, and run alone.
+10. A client is never disconnected for reading slowly, or for not reading. It holds up only its own
     session, and its output doesn't pile up in the server.
+
+Rules 4 and 6 hold while the connection is open and the client reads. Closing it, or shutting the server
+down, drops the open calls unanswered.
 
 ## Other rules
 
-- Rules 4, 6 and 9 hold while the connection is open and the client reads. Closing it, or shutting the
-  server down, drops the open calls unanswered.
+### Connections and requests
+
 - A client that's silent for 60 seconds in the middle of a line is disconnected. Between lines it may
   be silent forever.
 - While the server waits for a client to read, it reads no calls from it. So a client that keeps
   writing and never reads ends up waiting too, for good.
-- A request with an unknown field is refused, so that a misspelled `condition` isn't ignored.
-- So is one that repeats a name, or has half of a surrogate pair, and the session goes on. If the `id`
-  is repeated, the refusal has the last one.
-- Comments and line ends don't count toward a statement's 1,000 tokens. Inside brackets, a line may
-  end before or after an item, but not in the middle of one.
-- The smallest int has to be written as `-9223372036854775807 - 1`.
-- A `let`, an assignment or a `return` that would pass a limit on size stops the thread with an
-  error, and doesn't take effect.
+- A session that would take the process past `STET_MEMORY` is reset with no message.
+- A request that has an unknown field, repeats a name or has half of a surrogate pair is a
+  `bad_request`, and the session goes on. If the `id` is repeated, the refusal has the last one.
+- Open calls may share an id. Each still has its own threads and its own reply.
 - When `pause`, `pause_all`, `kill` or `load` ends a `run` or a `run_all`, that call's reply comes
   first. So do a thread's events before the reply that says where it stopped. If several calls end at
   once, they're answered in order of the highest id that each still had running.
-- Open calls may share an id. Each still has its own threads and its own reply.
+
+### Scripts
+
+- Comments and line ends don't count toward a statement's 1,000 tokens. Inside brackets, a line may
+  end before or after an item, but not in the middle of one.
+- The smallest int has to be written as `-9223372036854775807 - 1`.
+- A `let`, an assignment or a `return` that would pass a limit on size doesn't take effect.
+
+### Steps and breakpoints
+
 - A session has one order of turns, which its other running threads move on while a `run_all`'s
   members are stopped. So beside such threads, the same member may be held before it moves each time.
-- If a step ends on a breakpoint whose condition is true, the reason is `breakpoint`.
+- If a step ends on a breakpoint whose condition is true, the reason is `breakpoint`. A breakpoint's
+  second check may end a step before the thread has moved.
 - A return into the middle of a statement isn't an arrival, so its breakpoint isn't checked then.
-- A breakpoint's second check may end a step before the thread has moved.
-- Thread ids and handles are never used twice in a session, even after a `load`. Asking for the same
-  thing again during one stop gives the same handle.
-- A refused `run` or `run_all` leaves every handle working. Running or killing a thread leaves the
-  other threads' handles working.
+
+### Handles and expressions
+
+- Thread ids and handles are never used twice in a session, even after a `load`.
+- Asking for the same thing again during one stop gives the same handle. Two expressions are the same
+  only if they're in the same frame and spelled the same, spaces and all.
 - A session's threads share its 50,000 handles. If one thread has them all, `stack` is refused for the
   others until it resumes or is killed.
-- A session that would take the process past `STET_MEMORY` is reset with no message.
 - The handle of an evaluated expression with no call shows its current value. While another thread's
   change makes it fail, or give something with no parts, the handle is refused with `value_gone`.
 - An expression has a call in it even if `and` or `or` skips that call. `len` and `str` don't count.
-- If such an expression is evaluated again, and fails or gives no list or record, its handle keeps the
-  old value, which still counts toward the thread's 200,000. An answer with no handle never counts.
-- Two expressions are the same only if they're spelled the same, spaces and all.
-- A function that `evaluate` calls may assign to globals and print. By rule 3, only that call sees what
-  it assigns, and what it prints is dropped.
+- When an expression with a call is evaluated again, each handle inside it shows the new value's part at
+  once, or is refused with `value_gone` if that part isn't there or has no parts.
+- If that `evaluate` fails, or gives no list or record, the expression's handle keeps the old value,
+  which still counts toward the thread's 200,000. An answer with no handle never counts.
 - Whether an `evaluate` passes the limit on work doesn't depend on the clock, or on earlier calls.
