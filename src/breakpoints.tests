@@ -1,6 +1,6 @@
 import json
 import random
-import ./client { Client }
+import ./client { Client, start_fields }
 import ./group { Outcome }
 import ./stepping { Step }
 import ./thread { Status }
@@ -17,15 +17,6 @@ const adding = `
   `
 
 const on_lost_update = `"line":5,"condition":"seen != total"`
-
-fn two_adders(times: Int) -> Client {
-  var client = Client.new(adding, [])
-  for _ in 0..2 {
-    _ = client.call("start", "\"function\":\"add\",\"args\":[\"{times}\"]")
-  }
-
-  client
-}
 
 // As in "breakpoint 5" or "finished".
 fn brief(status: Status) -> Text {
@@ -52,7 +43,7 @@ fn Client.value_of(edit self, fields: Str) -> Text {
 }
 
 test "a breakpoint catches each lost update, and the race comes out the same" {
-  var client = two_adders(3)
+  var client = Client.new(adding, ["add(3)", "add(3)"])
   _ = client.call("set_breakpoint", on_lost_update)
   for seen in 0..3 {
     outcome = client.result_of<Outcome>("run_all", "")
@@ -68,7 +59,7 @@ test "a breakpoint catches each lost update, and the race comes out the same" {
 
 // Thread 1 has stepped to line 5, and thread 2 has then run to its end.
 fn overtaken(has_breakpoint: Bool) -> Client {
-  var client = two_adders(1)
+  var client = Client.new(adding, ["add(1)", "add(1)"])
   if has_breakpoint { _ = client.call("set_breakpoint", on_lost_update) }
   for line in 3..=5 { expect client.stop_of(1, `,"step":"into"`) == "step {line}" }
   expect client.stop_of(2) == "finished"
@@ -120,7 +111,7 @@ fn Client.drive(edit self, edit rng: random.Rng) {
   of_thread = "\"thread\":{rng.choice(@session.debugger.threads.keys()) else 0}"
   step = "\"step\":\"{Step.all[rng.below(3)].name}\""
   _ = match rng.below(8) {
-    0 => @send("start", "\"function\":\"show\",\"args\":[\"9\",\"{rng.below(4)}\"]")
+    0 => @send("start", start_fields("show(9, {rng.below(4)})"))
     1 => @send("run", of_thread)
     2 => @send("run", "{of_thread},{step}")
     3 => @send("run_all", "{of_thread},{step}")
@@ -135,7 +126,7 @@ fn Client.at_breakpoints(self) -> List<Int> {
 }
 
 test "however threads race, none gets past a true condition without one stop for it" (seed: u32) {
-  var client = Client.new(showing, []), rng = random.new(seed)
+  var client = Client.new(showing), rng = random.new(seed)
 
   // This is false for 1, true for 2 and 3, and broken for 0.
   _ = client.call("set_breakpoint", `"line":4,"condition":"3 / g == 1"`)

@@ -4,14 +4,11 @@ import ./session { Session }
 
 pub type Client { pub readonly session: Session = Session.new(), pub last_id: Int = 0 }
 
-// Loads a script and starts a thread for each of the functions.
-pub fn Client.new(source: Str, functions: [Str]) -> Client {
+// Loads a script, and starts a thread for each of the calls.
+pub fn Client.new(source: Str, calls: [Str] = []) -> Client {
   var client = Client {}
   expect client.call("load", `"source":` + json.quote(source)).contains("functions")
-  for name in functions {
-    expect client.call("start", "\"function\":\"{name}\"").contains("entry")
-  }
-
+  for call in calls { client.start(call) }
   client
 }
 
@@ -34,6 +31,35 @@ pub fn Client.call(edit self, name: Str, fields: Str) -> Text {
 
   "open"
 }
+
+// Starts a thread on a call that's written as in a script, such as `add(2)`.
+pub fn Client.start(edit self, call: Str) {
+  expect @call("start", start_fields(call)).contains("entry")
+}
+
+pub fn start_fields(call: Str) -> Text {
+  (function, rest) = call.cut('(')
+  listed = rest?.strip_suffix(")") else panic("a call has parentheses")
+  "\"function\":\"{function}\",\"args\":{json.encode(split_arguments(listed))}"
+}
+
+// Splits at each comma that isn't inside square brackets.
+fn split_arguments(listed: Str) -> List<Text> {
+  var arguments = List<Text>()
+  if listed.is_empty() { return arguments }
+  for piece in listed.split(',') {
+    if edit arguments.last() is some(open) and open.count("[") > open.count("]") {
+      open.add(",{piece}")
+    } else {
+      arguments.push(piece.trim())
+    }
+  }
+
+  arguments
+}
+
+expect start_fields("f()") == `"function":"f","args":[]`
+expect start_fields("f([1, [2, 3]], g)") == `"function":"f","args":["[1, [2, 3]]","g"]`
 
 // Lets the threads take turns, and returns the lines that the session sends.
 pub fn Client.wait(edit self, turns: Int = 1000) -> Text {

@@ -32,19 +32,6 @@ const script = `
   }
   `
 
-// Starts a thread for each call, such as `add(2)`.
-fn started(calls: [Str]) -> Client {
-  var client = Client.new(script, [])
-  for call in calls { client.start(call) }
-  client
-}
-
-fn Client.start(edit self, call: Str) {
-  (name, rest) = call.trim_suffix(")").cut('(')
-  args = if rest is some(argument) and not argument.is_empty() { json.quote(argument) } else { "" }
-  expect @call("start", "\"function\":\"{name}\",\"args\":[{args}]").contains("entry")
-}
-
 // As in "1 breakpoint add 5" or "2 finished 3".
 fn brief(status: Status) -> Text {
   line = status.line.map(number => "{number}")
@@ -99,7 +86,7 @@ fn Client.try_handle(edit self, handle: Int) -> Text {
 }
 
 test "members run to their ends, and each says when it finishes" {
-  var client = started(["add(2)", "add(3)"])
+  var client = Client.new(script, ["add(2)", "add(3)"])
   expect client.open("run_all", each("", `"threads":[1,2]`, `"threads":[2,1]`)) == 4
   expect client.wait().lines() == [
     `{"event":"finished","thread":1,"value":"2"}`,
@@ -112,7 +99,7 @@ test "members run to their ends, and each says when it finishes" {
 }
 
 test "a long result is whole, in a status and in a finished event" {
-  var client = started(["rows(40)"])
+  var client = Client.new(script, ["rows(40)"])
   rows = "[{List.filled_by(40, id => "\{id: {id}}").join(", ")}]"
   expect rows.size == 390
   expect briefs(client.run(1)) == ["1 finished {rows}"]
@@ -125,13 +112,13 @@ test "whatever a thread returns, the client gets all of it" (piece: Text, count:
   numbers = Datum.list(List.filled(Int(count), Datum.int(number)))
   record = Datum.record(Map.of_pairs([("a", numbers), ("b", Datum.list([text, :nil]))]))
   returned = each(text, numbers, record).source()
-  var client = Client.new("fn main() \{\nreturn {returned}\n}", ["main", "main"])
+  var client = Client.new("fn main() \{\nreturn {returned}\n}", ["main()", "main()"])
   expect briefs(client.run(1)) == ["1 finished {returned}"]
   expect client.run_all() == ["finished of 2: {returned}", "2 finished {returned}"]
 }
 
 test "one member's breakpoint holds the others, and the race goes on from there" {
-  var client = started(["add(2)", "add(3)"])
+  var client = Client.new(script, ["add(2)", "add(3)"])
   _ = client.call("set_breakpoint", `"line":5`)
   _ = client.open("run_all")
   expect client.wait()
@@ -148,7 +135,7 @@ test "one member's breakpoint holds the others, and the race goes on from there"
 }
 
 test "a held thread can be paused, run alone or killed like any other" {
-  var client = started(["add(2)", "add(1)", "bad()"])
+  var client = Client.new(script, ["add(2)", "add(1)", "bad()"])
   expect client.run_all() == ["cause 3: 1 held add 4, 2 held add 4, 3 error bad 19"]
   expect briefs(client.send("pause", `"thread":1`)) == ["1 held add 4"]
   _ = client.call("set_breakpoint", `"line":4`)
@@ -158,7 +145,7 @@ test "a held thread can be paused, run alone or killed like any other" {
 }
 
 test "a kill leaves the other members running, and a pause holds them" {
-  var client = started(["spin()", "spin()", "spin()", "spin()"])
+  var client = Client.new(script, ["spin()", "spin()", "spin()", "spin()"])
   together = client.open("run_all", `"threads":[1,2,3]`)
   _ = client.open("run", `"thread":4`)
   expect client.wait() == ""
@@ -173,13 +160,13 @@ test "a kill leaves the other members running, and a pause holds them" {
 }
 
 test "killing the last member answers the call, with no cause" {
-  var client = started(["spin()", "add(1)"])
+  var client = Client.new(script, ["spin()", "add(1)"])
   expect client.run_all() == ["finished of 2: 1"]
   expect briefs(client.send("kill", `"thread":1`)) == ["1 killed, 2 finished 1", "1 killed"]
 }
 
 test "pause_all gives every member the reason pause, and no call a cause" {
-  var client = started(["spin()", "spin()", "spin()", "spin()", "spin()"])
+  var client = Client.new(script, ["spin()", "spin()", "spin()", "spin()", "spin()"])
   open = [
     client.open("run_all", `"threads":[1,2]`),
     client.open("run_all", `"threads":[3]`),
@@ -196,7 +183,7 @@ test "pause_all gives every member the reason pause, and no call a cause" {
 }
 
 test "calls that share an id keep their own members" {
-  var client = started(["spin()", "spin()", "spin()", "spin()"])
+  var client = Client.new(script, ["spin()", "spin()", "spin()", "spin()"])
   shared_id = client.open("run_all", `"threads":[1,3]`)
   client.last_id -= 1
   expect client.open("run_all") == shared_id
@@ -206,7 +193,7 @@ test "calls that share an id keep their own members" {
 }
 
 test "a refused run_all resumes nothing, and leaves every handle working" {
-  var client = started(["add(1)", "bad()", "spin()", "add(0)"])
+  var client = Client.new(script, ["add(1)", "bad()", "spin()", "add(0)"])
   expect client.run(2).contains("error") and client.run(4).contains("finished")
   expect client.run(3) == ""
   handles = [1, 2].map(id => client.take_handle(id))
@@ -237,7 +224,7 @@ test "a refused run_all resumes nothing, and leaves every handle working" {
 const step_over = `"thread":1,"step":"over"`
 
 test "one member steps while the others run freely" {
-  var client = started(["outer()", "add(5)"])
+  var client = Client.new(script, ["outer()", "add(5)"])
   expect client.run_all(step_over) == ["cause 1: 1 step outer 11, 2 held add 2"]
   expect client.run_all(step_over) == ["cause 1: 1 step outer 12, 2 held add 6"]
   expect client.run_all(step_over) == ["output of 1: 2", "cause 1: 1 step outer 13, 2 held add 3"]
@@ -246,7 +233,7 @@ test "one member steps while the others run freely" {
 }
 
 test "another member's error ends a step over inside the call" {
-  var client = started(["outer()", "bad()"])
+  var client = Client.new(script, ["outer()", "bad()"])
   expect client.run_all(step_over) == ["cause 1: 1 step outer 11, 2 held bad 18"]
   expect client.run_all(step_over) == ["cause 2: 1 held add 3, 2 error bad 19"]
   handle = client.take_handle(1)
@@ -259,7 +246,7 @@ test "another member's error ends a step over inside the call" {
 }
 
 test "another member's end doesn't end a step, and the last one left is still the cause" {
-  var client = started(["outer()", "add(0)", "spin()"])
+  var client = Client.new(script, ["outer()", "add(0)", "spin()"])
   _ = client.open("run_all", `"thread":1,"step":"out"`)
   expect briefs(client.wait(9)) == ["finished of 2: 0"]
   expect briefs(client.send("kill", `"thread":3`)) == ["3 killed"]
@@ -267,7 +254,7 @@ test "another member's end doesn't end a step, and the last one left is still th
 }
 
 test "every member's handles go stale, even if it never moves, and no other thread's do" {
-  var client = started(["add(1)", "add(1)", "add(1)"])
+  var client = Client.new(script, ["add(1)", "add(1)", "add(1)"])
   handles = [1, 2, 3].map(id => client.take_handle(id))
   expect client.run_all(`"threads":[2,1],"thread":1,"step":"into"`)
     == ["cause 1: 1 step add 3, 2 held add 2"]
@@ -277,7 +264,7 @@ test "every member's handles go stale, even if it never moves, and no other thre
 }
 
 test "the stepping member is the cause if it's killed, but not if a load kills them all" {
-  var client = started(["spin()", "spin()"])
+  var client = Client.new(script, ["spin()", "spin()"])
   expect client.run_all(`"thread":1,"step":"out"`) == []
   expect briefs(client.send("kill", `"thread":1`))
     == ["cause 1: 1 killed, 2 held spin 15", "1 killed"]
@@ -291,13 +278,13 @@ test "the stepping member is the cause if it's killed, but not if a load kills t
 }
 
 test "nor is the stepping member the cause if pause_all stops it" {
-  var client = started(["spin()", "spin()"])
+  var client = Client.new(script, ["spin()", "spin()"])
   expect client.run_all("\"thread\":{each(1, 2)},\"step\":\"out\"") == []
   expect briefs(client.send("pause_all", ""))[0] == "1 pause spin 15, 2 pause spin 15"
 }
 
 test "turns carry on after the thread that moved last, even if that wasn't a member" {
-  var client = started(["add(1)", "add(1)", "spin()"])
+  var client = Client.new(script, ["add(1)", "add(1)", "spin()"])
   is_third_running = each(false, true)
   if is_third_running { _ = client.open("run", `"thread":3`) }
   step = `"threads":[1,2],"thread":1,"step":"into"`

@@ -19,7 +19,7 @@ const orders = `
 
 // Thread 1 is stopped in ship. Handles 1 and 2 are its frames' locals, and 3 is the globals.
 fn in_ship() -> Client {
-  var client = Client.new(orders, ["main", "drain"])
+  var client = Client.new(orders, ["main()", "drain()"])
   _ = client.call("set_breakpoint", `"line":8`)
   expect client.run(1).contains("breakpoint")
   expect client.call("stack", `"thread":1`)
@@ -103,7 +103,7 @@ test "a handle into a global shows what other threads have made of it" {
 
 test "an expression's handle is gone while another thread has removed what it led to" {
   replacement = each("[[8, 9]]", "[1, 2]", "nil")
-  var client = Client.new(orders.replace("[[8, 9]]", replacement), ["main", "drain"])
+  var client = Client.new(orders.replace("[[8, 9]]", replacement), ["main()", "drain()"])
   expect client.call("evaluate", `"thread":1,"expression":"queue[1]"`).ends_with(`"handle":1}`)
   expect client.run(2).contains("finished")
   expect client.expand(1) == "value_gone"
@@ -145,7 +145,7 @@ test "an expression can't assign, and its calls and its failure don't touch the 
 
 test "any text that a script holds can be read to its end" (piece: Text, count: u8) {
   text = Datum.text(piece.first_bytes(70).repeat(Int(count)))
-  var client = Client.new("let g = [{text.source()}]\nfn main() \{\n}", ["main"])
+  var client = Client.new("let g = [{text.source()}]\nfn main() \{\n}", ["main()"])
   reply = client.call("evaluate", each("", `"thread":1,`) + `"expression":"g[0]"`)
   expect json.decode<ValueView>(reply).value == text.source()
 

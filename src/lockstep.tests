@@ -2,7 +2,7 @@
 // from README.md and the plain interpreter.
 import json
 import random
-import ./client { Client }
+import ./client { Client, start_fields }
 import ./datum { Datum, Variables }
 import ./inspection { Page, StackView, ValueView }
 import ./model { Sample, Visit, first_globals }
@@ -109,7 +109,7 @@ fn Lockstep.start(edit self) {
   started = PlainThread { function, visit: @sample.after_turns(function, 2, []) }
   @threads[@started_count] = started
   expected = "{@next_id()} {@started_count} {started.status()}"
-  @expect_call("start", "\"function\":\"f{function}\",\"args\":[\"2\"]", [expected])
+  @expect_call("start", start_fields("f{function}(2)"), [expected])
 }
 
 // Why a run of this thread would be refused.
@@ -458,7 +458,7 @@ fn Lockstep.any_thread(edit self) -> Int {
 
 fn Lockstep.new(seed: u32) -> Lockstep {
   sample = Sample.new(seed)
-  Lockstep { client: Client.new(sample.source(), []), sample, rng: random.new(seed) }
+  Lockstep { client: Client.new(sample.source()), sample, rng: random.new(seed) }
 }
 
 test "racing threads step, stop and print as the plain interpreter says" (seed: u32) {

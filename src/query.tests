@@ -1,6 +1,6 @@
 import json
 import random
-import ./client { Client }
+import ./client { Client, start_fields }
 import ./inspection { Page, ValueView }
 import ./model { Sample }
 
@@ -52,34 +52,29 @@ fn Client.parts(edit self, handle: Int) -> List<Text> {
   json.try_decode<Page>(reply)?.variables.map(view => view.value) else [reply]
 }
 
-fn Client.start(edit self, function: Str, arguments: List<Text>) {
-  expect @call("start", "\"function\":\"{function}\",\"args\":{json.encode(arguments)}")
-    .contains("entry")
-}
-
 test "a call needs no thread, and uses up no thread id" {
-  var client = Client.new(shop, [])
+  var client = Client.new(shop)
   expect client.call("evaluate", `"expression":"sum(prices) + sum([1])"`)
     == `{"name":"sum(prices) + sum([1])","type":"int","value":"13"}`
   expect client.evaluate("sum(repeated(prices, 10000))") == "49152"
   expect client.evaluate("false and bad()") == "false"
   expect client.evaluate(`{a: [prices[depth(2)], -depth(3)], b: depth(1) == 1 or bad()}`)
     == `{a: [5, -3], b: true}`
-  expect client.call("start", `"function":"bad"`).starts_with(`{"thread":1,`)
+  expect client.call("start", start_fields("bad()")).starts_with(`{"thread":1,`)
 }
 
 test "a call's arguments see the frame, and the call passes breakpoints" {
-  var client = Client.new(shop, [])
+  var client = Client.new(shop)
   _ = client.call("set_breakpoint", `"line":6,"condition":"i == 1"`)
-  client.start("sum", ["[10, 20]"])
+  client.start("sum([10, 20])")
   expect client.run(1).contains("breakpoint")
   expect client.evaluate("sum(items) - s", 1) == "20"
   expect client.run(1).contains(`"state":"finished","value":"30"`)
 }
 
 test "a call's list has a handle until its thread resumes" {
-  var client = Client.new(shop, [])
-  client.start("sum", ["[10, 20]"])
+  var client = Client.new(shop)
+  client.start("sum([10, 20])")
   expect client.call("evaluate", `"thread":1,"expression":"repeated(items, 3)"`)
     == `{"name":"repeated(items, 3)","type":"list","value":"[10, 20, 10, 20]","count":4,"handle":1}`
   page = json.parse(client.call("variables", `"handle":1`))
@@ -105,13 +100,13 @@ test "a wrong call doesn't compile, and the first call that fails gives its mess
     ("repeated(bad(), 1 / 0)", "evaluation_error: no"),
     ("repeated(1 / 0, bad())", "evaluation_error: division by zero"),
   )
-  var client = Client.new(shop, [])
+  var client = Client.new(shop)
   expect client.evaluate(expression) == expected
 }
 
 test "the stopped thread's calls don't count toward the limit on depth" {
-  var client = Client.new(shop, [])
-  client.start("depth", ["2000"])
+  var client = Client.new(shop)
+  client.start("depth(2000)")
   expect (client.run(1) + client.wait(2000)).contains(
     `"reason":"error","function":"depth","line":21`
   )
@@ -132,8 +127,8 @@ test "a call may hold just as much as a thread, whatever the thread and the expr
     }
     `
   too_large = "the size of this thread's values is over 200000"
-  var client = Client.new(source, [])
-  client.start("hold", ["11", "g"])
+  var client = Client.new(source)
+  client.start("hold(11, g)")
   expect client.run(1).contains(too_large)
   expect client.evaluate("text == hold(10, text)", 1) == "false"
   expect client.evaluate(each("hold(11, text)", "eleven({"g, ".repeat(11)})"), 1)
@@ -143,10 +138,10 @@ test "a call may hold just as much as a thread, whatever the thread and the expr
 test "a condition, a start's argument and a global's first value still can't call" {
   (name, fields) = each(
     ("set_breakpoint", `"line":6,"condition":"sum(items) > 0"`),
-    ("start", `"function":"depth","args":["sum(prices)"]`),
+    ("start", start_fields("depth(sum(prices))")),
     ("load", `"source":` + json.quote("{shop}\nlet all = sum(prices)")),
   )
-  var client = Client.new(shop, [])
+  var client = Client.new(shop)
   expect client.send(name, fields)
     .contains(`"code":"compile_error","message":"a script's function can't be called here"`)
 }
@@ -179,7 +174,7 @@ const counter = `
   `
 
 test "only the call itself sees what it assigns, and nobody sees what it prints" {
-  var client = Client.new(counter, ["next"])
+  var client = Client.new(counter, ["next()"])
   thread: Int? = each(none, some(1))
   for _ in 0..2 {
     expect client.evaluate("[two(), count, next()]", thread) == "[[1, 2], 0, 1]"
@@ -191,7 +186,7 @@ test "only the call itself sees what it assigns, and nobody sees what it prints"
 }
 
 test "a call's handle shows what it returned, and changes nothing" {
-  var client = Client.new(counter, ["next", "next"])
+  var client = Client.new(counter, ["next()", "next()"])
   expect client.evaluate("two()", 1) == "[1, 2]"
   expect client.call("variables", `"handle":1,"start":1`).contains(`"value":"2"`)
   expect client.run(2).contains(`"state":"finished","value":"1"`)
@@ -200,7 +195,7 @@ test "a call's handle shows what it returned, and changes nothing" {
 }
 
 test "a call that waits for another thread is given up, and its handle keeps its value" {
-  var client = Client.new(counter, ["next", "next"])
+  var client = Client.new(counter, ["next()", "next()"])
   expect client.evaluate("wait_for(0)", 1) == "[0]"
   expect client.call("run", `"thread":2`) == "open"
   expect client.evaluate("wait_for(1)").starts_with("over_limit: ")
@@ -211,17 +206,17 @@ test "a call that waits for another thread is given up, and its handle keeps its
 }
 
 test "an expression's calls share the limit on work, and the next expression starts afresh" {
-  var client = Client.new(counter, [])
+  var client = Client.new(counter)
   expect client.evaluate("churn(200)") == "nil"
   expect client.evaluate("[churn(200), churn(200)]").starts_with("over_limit: ")
   expect client.evaluate("churn(200)") == "nil"
 }
 
 test "a call gives the value or the message of a thread that's started just after it" (seed: u32) {
-  var client = Client.new(Sample.new(seed).source(), [])
+  var client = Client.new(Sample.new(seed).source())
   for id in 1..=6 {
     answer = client.evaluate("f{id % 3}(2)")
-    client.start("f{id % 3}", ["2"])
+    client.start("f{id % 3}(2)")
     var sent = client.run(id)
     while client.session.is_busy() { sent += client.wait() }
     reply = json.parse(sent.lines().last() else panic("the run was answered"))
@@ -262,11 +257,7 @@ const listing = `
   }
   `
 
-fn two_adders() -> Client {
-  var client = Client.new(listing, [])
-  for _ in 0..2 { client.start("add", ["1"]) }
-  client
-}
+fn two_adders() -> Client { Client.new(listing, ["add(1)", "add(1)"]) }
 
 fn Client.step(edit self, id: Int) {
   expect @call("run", "\"thread\":{id},\"step\":\"into\"") == "open"
@@ -349,12 +340,12 @@ const blobs = `
 data Blob { thread: Int, size: Int }
 
 test "a call is refused just when its thread's handles would show over 200,000" (seed: u32) {
-  var client = Client.new(blobs, ["idle", "idle"]), rng = random.new(seed)
+  var client = Client.new(blobs, ["idle()", "idle()"]), rng = random.new(seed)
   var handles = Map<(Int, Int), Int>(), shown = Map<Int, Blob>(), handle_count = 0
   sizes = [20_000, 20_000, 20_000, 20_000, 19_999, 19_997, 3, 4]
   for round in 0..100 {
     size = sizes[rng.below(sizes.size)]
-    client.start("resize", ["{size}"])
+    client.start("resize({size})")
     expect client.run(3 + round).contains("finished")
 
     thread = if rng.below(4) == 0 { 2 } else { 1 }

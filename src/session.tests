@@ -6,12 +6,7 @@ import ./value { Value }
 
 // Three threads that race on one global.
 fn racing_client(sample: Sample) -> Client {
-  var client = Client.new(sample.source(), [])
-  for index in 0..3 {
-    expect client.call("start", "\"function\":\"f{index}\",\"args\":[\"2\"]").contains("entry")
-  }
-
-  client
+  Client.new(sample.source(), ["f0(2)", "f1(2)", "f2(2)"])
 }
 
 // Makes one call that only looks, or that sets a breakpoint whose condition is never true.
@@ -158,7 +153,7 @@ test "each call is answered once, and only a running thread's call is left open"
 }
 
 test "pause_all answers the open calls, and then lists the threads" {
-  var client = Client.new(endings, ["spin", "crash", "spin", "spin"])
+  var client = Client.new(endings, ["spin()", "crash()", "spin()", "spin()"])
   expect client.run(2).contains("error")
   for id in [3, 1] { expect client.call("run", "\"thread\":{id}") == "open" }
   expect client.call("pause_all", `"thread":1`) == "bad_request"
@@ -173,6 +168,6 @@ test "pause_all answers the open calls, and then lists the threads" {
 }
 
 test "pause_all needs no threads" {
-  var client = Client.new("", [])
+  var client = Client.new("")
   expect client.call("pause_all", "") == `{"threads":[]}`
 }
