@@ -38,10 +38,6 @@ fn Client.stop_of(edit self, id: Int, step: Str = "") -> Text {
   brief(@result_of<Status>("run", "\"thread\":{id}{step}"))
 }
 
-fn Client.value_of(edit self, fields: Str) -> Text {
-  json.parse(@call("evaluate", fields)).at("value").text()
-}
-
 test "a breakpoint catches each lost update, and the race comes out the same" {
   var client = Client.new(adding, ["add(3)", "add(3)"])
   _ = client.call("set_breakpoint", on_lost_update)
@@ -49,12 +45,12 @@ test "a breakpoint catches each lost update, and the race comes out the same" {
     outcome = client.result_of<Outcome>("run_all", "")
     expect outcome.threads.map(status => brief(status)) == ["held 6", "breakpoint 5"]
     expect outcome.cause == 2
-    expect client.value_of(`"thread":2,"expression":"[seen, total]"`) == "[{seen}, {seen + 1}]"
+    expect client.evaluate("[seen, total]", 2) == "[{seen}, {seen + 1}]"
   }
 
   expect client.result_of<Outcome>("run_all", "").threads.map(status => brief(status))
     == ["finished", "finished"]
-  expect client.value_of(`"expression":"total"`) == "3"
+  expect client.evaluate("total") == "3"
 }
 
 // Thread 1 has stepped to line 5, and thread 2 has then run to its end.
@@ -69,9 +65,9 @@ fn overtaken(has_breakpoint: Bool) -> Client {
 test "a condition that comes true while a thread is stopped on its line stops it once" {
   var client = overtaken(has_breakpoint: true)
   expect client.stop_of(1, each("", `,"step":"into"`, `,"step":"out"`)) == "breakpoint 5"
-  expect client.value_of(`"thread":1,"expression":"[seen, total]"`) == "[0, 1]"
+  expect client.evaluate("[seen, total]", 1) == "[0, 1]"
   expect client.stop_of(1) == "finished"
-  expect client.value_of(`"expression":"total"`) == "1"
+  expect client.evaluate("total") == "1"
 }
 
 test "the second check is of the line's breakpoint as it then is" {
@@ -140,7 +136,7 @@ test "however threads race, none gets past a true condition without one stop for
     }
 
     for id in client.at_breakpoints().filter(id => not earlier.has(id)) {
-      expect client.value_of(`"expression":"g"`) != "1"
+      expect client.evaluate("g") != "1"
       expect has_stopped.add(id)
     }
   }

@@ -1,5 +1,6 @@
 // A client for tests, which talks to a session in JSON without a network.
 import json
+import ./inspection { Page, ValueView }
 import ./session { Session }
 
 pub type Client { pub readonly session: Session = Session.new(), pub last_id: Int = 0 }
@@ -70,4 +71,38 @@ pub fn Client.wait(edit self, turns: Int = 1000) -> Text {
 pub fn Client.run(edit self, id: Int) -> Text {
   expect @call("run", "\"thread\":{id}") == "open"
   @wait()
+}
+
+pub fn evaluate_fields(expression: Str, thread: Int? = none, frame: Int? = none) -> Text {
+  in_thread = thread.map(id => "\"thread\":{id},") else ""
+  in_frame = frame.map(number => "\"frame\":{number},") else ""
+  "{in_thread}{in_frame}\"expression\":{json.quote(expression)}"
+}
+
+// Returns the value, or else the error's code and message.
+pub fn Client.evaluate(
+  edit self,
+  expression: Str,
+  thread: Int? = none,
+  frame: Int? = none,
+) -> Text {
+  reply = json.parse(@send("evaluate", evaluate_fields(expression, thread, frame)))
+  reply.at("result").at("value").as_text()
+    else "{reply.at("error").at("code").text()}: {reply.at("error").at("message").text()}"
+}
+
+// Evaluates a list or a record, and returns its handle.
+pub fn Client.handle_of(edit self, expression: Str, thread: Int, frame: Int? = none) -> Int {
+  reply = @call("evaluate", evaluate_fields(expression, thread, frame))
+  json.decode<ValueView>(reply).handle else panic("it has parts")
+}
+
+// Lists each of a handle's parts as name=value, and then its handle after a # if it has one. Or
+// else returns the error's code.
+pub fn Client.expand(edit self, handle: Int, paging: Str = "") -> Text {
+  reply = @call("variables", "\"handle\":{handle}{paging}")
+  page = json.try_decode<Page>(reply) else return reply
+  page.variables
+    .map(view => "{view.name}={view.value}{view.handle.map(h => "#{h}") else ""}")
+    .join(" ")
 }

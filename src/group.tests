@@ -71,18 +71,8 @@ fn Client.run_all(edit self, fields: Str = "") -> List<Text> {
   briefs(@wait())
 }
 
-fn Client.total(edit self) -> Text {
-  json.parse(@call("evaluate", `"expression":"total"`)).at("value").text()
-}
-
-fn Client.take_handle(edit self, id: ThreadId) -> Int {
+fn Client.locals_handle(edit self, id: ThreadId) -> Int {
   json.decode<StackView>(@call("stack", "\"thread\":{id}")).frames[0].locals
-}
-
-// Returns "works", or the error's code.
-fn Client.try_handle(edit self, handle: Int) -> Text {
-  reply = @call("variables", "\"handle\":{handle}")
-  if reply.starts_with(`{"variables":`) { "works" } else { reply }
 }
 
 test "members run to their ends, and each says when it finishes" {
@@ -94,7 +84,7 @@ test "members run to their ends, and each says when it finishes" {
     `{"id":4,"result":{"threads":[{"thread":1,"state":"finished","value":"2"},{"thread":2,"state":"finished","value":"3"}]}}`,
   ]
 
-  expect client.total() == "3"
+  expect client.evaluate("total") == "3"
   expect client.call("run_all", "") == "bad_request"
 }
 
@@ -127,7 +117,7 @@ test "one member's breakpoint holds the others, and the race goes on from there"
       + `{"thread":2,"state":"stopped","reason":"held","function":"add","line":4}]}}`
       + "\n"
   expect client.run_all() == ["cause 2: 1 held add 5, 2 breakpoint add 5"]
-  expect client.total() == "0"
+  expect client.evaluate("total") == "0"
   expect client.run_all() == ["cause 1: 1 breakpoint add 5, 2 held add 4"]
   expect client.run_all() == ["cause 2: 1 held add 5, 2 breakpoint add 5"]
   expect client.run_all() == ["finished of 1: 2", "cause 2: 1 finished 2, 2 breakpoint add 5"]
@@ -196,7 +186,7 @@ test "a refused run_all resumes nothing, and leaves every handle working" {
   var client = Client.new(script, ["add(1)", "bad()", "spin()", "add(0)"])
   expect client.run(2).contains("error") and client.run(4).contains("finished")
   expect client.run(3) == ""
-  handles = [1, 2].map(id => client.take_handle(id))
+  handles = [1, 2].map(id => client.locals_handle(id))
   before = client.call("threads", "")
   (fields, expected) = each(
     (`"threads":[]`, "bad_request"),
@@ -214,11 +204,11 @@ test "a refused run_all resumes nothing, and leaves every handle working" {
   )
   expect client.call("run_all", fields) == expected
   expect client.call("threads", "") == before
-  expect handles.all(handle => client.try_handle(handle) == "works")
+  expect handles.map(handle => client.expand(handle)) == ["n=1", ""]
 
   // With no list, the failed thread and the running one are left out.
   expect client.run_all() == ["finished of 1: 1", "1 finished 1"]
-  expect handles.map(handle => client.try_handle(handle)) == ["stale_handle", "works"]
+  expect handles.map(handle => client.expand(handle)) == ["stale_handle", ""]
 }
 
 const step_over = `"thread":1,"step":"over"`
@@ -236,12 +226,12 @@ test "another member's error ends a step over inside the call" {
   var client = Client.new(script, ["outer()", "bad()"])
   expect client.run_all(step_over) == ["cause 1: 1 step outer 11, 2 held bad 18"]
   expect client.run_all(step_over) == ["cause 2: 1 held add 3, 2 error bad 19"]
-  handle = client.take_handle(1)
+  handle = client.locals_handle(1)
   expect client.call("run_all", `"threads":[1,2]`) == "thread_failed"
   expect client.call("run_all", `"threads":[9,2]`) == "unknown_thread"
   expect client.call("run_all", each(`"threads":[1,1]`, `"threads":[]`, `"step":"over"`))
     == "bad_request"
-  expect client.try_handle(handle) == "works"
+  expect client.expand(handle) == "n=2"
   expect client.run_all() == ["output of 1: 2", "finished of 1: nil", "1 finished nil"]
 }
 
@@ -255,11 +245,10 @@ test "another member's end doesn't end a step, and the last one left is still th
 
 test "every member's handles go stale, even if it never moves, and no other thread's do" {
   var client = Client.new(script, ["add(1)", "add(1)", "add(1)"])
-  handles = [1, 2, 3].map(id => client.take_handle(id))
+  handles = [1, 2, 3].map(id => client.locals_handle(id))
   expect client.run_all(`"threads":[2,1],"thread":1,"step":"into"`)
     == ["cause 1: 1 step add 3, 2 held add 2"]
-  expect handles.map(handle => client.try_handle(handle))
-    == ["stale_handle", "stale_handle", "works"]
+  expect handles.map(handle => client.expand(handle)) == ["stale_handle", "stale_handle", "n=1"]
   expect briefs(client.send("threads", "")) == ["1 step add 3, 2 held add 2, 3 entry add 2"]
 }
 

@@ -28,15 +28,6 @@ fn in_ship() -> Client {
   client
 }
 
-// Lists each variable as name=value, and then its handle after a # if it has one.
-fn Client.expand(edit self, handle: Handle, paging: Str = "") -> Text {
-  reply = @call("variables", "\"handle\":{handle}{paging}")
-  page = json.try_decode<Page>(reply) else return reply
-  page.variables
-    .map(view => "{view.name}={view.value}{view.handle.map(h => "#{h}") else ""}")
-    .join(" ")
-}
-
 test "a nested variable is expanded a level at a time" {
   var client = in_ship()
   expect client.call("variables", `"handle":1`)
@@ -104,7 +95,7 @@ test "a handle into a global shows what other threads have made of it" {
 test "an expression's handle is gone while another thread has removed what it led to" {
   replacement = each("[[8, 9]]", "[1, 2]", "nil")
   var client = Client.new(orders.replace("[[8, 9]]", replacement), ["main()", "drain()"])
-  expect client.call("evaluate", `"thread":1,"expression":"queue[1]"`).ends_with(`"handle":1}`)
+  expect client.handle_of("queue[1]", 1) == 1
   expect client.run(2).contains("finished")
   expect client.expand(1) == "value_gone"
 }
@@ -146,11 +137,9 @@ test "an expression can't assign, and its calls and its failure don't touch the 
 test "any text that a script holds can be read to its end" (piece: Text, count: u8) {
   text = Datum.text(piece.first_bytes(70).repeat(Int(count)))
   var client = Client.new("let g = [{text.source()}]\nfn main() \{\n}", ["main()"])
-  reply = client.call("evaluate", each("", `"thread":1,`) + `"expression":"g[0]"`)
-  expect json.decode<ValueView>(reply).value == text.source()
+  expect client.evaluate("g[0]", each(none, some(1))) == text.source()
 
   // Anywhere else, it's still cut.
-  listed = json.decode<ValueView>(client.call("evaluate", `"thread":1,"expression":"g"`))
-  expect listed.value == Datum.list([text]).preview()
+  expect client.evaluate("g", 1) == Datum.list([text]).preview()
   expect client.expand(1) == "0={text.preview()}"
 }

@@ -433,7 +433,7 @@ fn Lockstep.inspect(edit self, id: Int) {
     0 | 1 => @evaluate(id)
     10 => @evaluate_list_with_call(id)
     2 if @rng.choice(@stale_handles) is some(handle) => {
-      expect @client.call("variables", "\"handle\":{handle}") == "stale_handle"
+      expect @client.expand(handle) == "stale_handle"
     }
     3..=8 if @rng.choice(@handles.keys()) is some(handle) => @expand(handle)
     else => @list_stack(id)

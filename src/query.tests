@@ -1,7 +1,6 @@
 import json
 import random
 import ./client { Client, start_fields }
-import ./inspection { Page, ValueView }
 import ./model { Sample }
 
 const shop = `
@@ -32,26 +31,6 @@ const shop = `
   }
   `
 
-// Returns the value, or else the error's code and message.
-fn Client.evaluate(edit self, expression: Str, thread: Int? = none, frame: Int = 0) -> Text {
-  place = thread.map(id => "\"thread\":{id},\"frame\":{frame},") else ""
-  reply = json.parse(@send("evaluate", "{place}\"expression\":{json.quote(expression)}"))
-  reply.at("result").at("value").as_text()
-    else "{reply.at("error").at("code").text()}: {reply.at("error").at("message").text()}"
-}
-
-// Evaluates a list or a record in a thread's innermost frame.
-fn Client.handle_of(edit self, expression: Str, thread: Int) -> Int {
-  reply = @call("evaluate", "\"thread\":{thread},\"expression\":{json.quote(expression)}")
-  json.decode<ValueView>(reply).handle else panic("it has parts")
-}
-
-// Returns the value of each part, or else the error's code.
-fn Client.parts(edit self, handle: Int) -> List<Text> {
-  reply = @call("variables", "\"handle\":{handle}")
-  json.try_decode<Page>(reply)?.variables.map(view => view.value) else [reply]
-}
-
 test "a call needs no thread, and uses up no thread id" {
   var client = Client.new(shop)
   expect client.call("evaluate", `"expression":"sum(prices) + sum([1])"`)
@@ -77,12 +56,10 @@ test "a call's list has a handle until its thread resumes" {
   client.start("sum([10, 20])")
   expect client.call("evaluate", `"thread":1,"expression":"repeated(items, 3)"`)
     == `{"name":"repeated(items, 3)","type":"list","value":"[10, 20, 10, 20]","count":4,"handle":1}`
-  page = json.parse(client.call("variables", `"handle":1`))
-  expect page.at("variables").as_list()?.map(item => item.at("value").text())
-    == ["10", "20", "10", "20"]
+  expect client.expand(1) == "0=10 1=20 2=10 3=20"
   expect client.call("run", `"thread":1,"step":"into"`) == "open"
   expect client.wait().contains("step")
-  expect client.call("variables", `"handle":1`) == "stale_handle"
+  expect client.expand(1) == "stale_handle"
   expect client.call("evaluate", `"expression":"repeated(prices, 4)"`)
     == `{"name":"repeated(prices, 4)","type":"list","value":"[3, 4, 5, 3, 4, 5]","count":6}`
 }
@@ -188,9 +165,9 @@ test "only the call itself sees what it assigns, and nobody sees what it prints"
 test "a call's handle shows what it returned, and changes nothing" {
   var client = Client.new(counter, ["next()", "next()"])
   expect client.evaluate("two()", 1) == "[1, 2]"
-  expect client.call("variables", `"handle":1,"start":1`).contains(`"value":"2"`)
+  expect client.expand(1, `,"start":1`) == "1=2"
   expect client.run(2).contains(`"state":"finished","value":"1"`)
-  expect client.call("variables", `"handle":1,"start":1`).contains(`"value":"2"`)
+  expect client.expand(1, `,"start":1`) == "1=2"
   expect client.evaluate("count") == "1"
 }
 
@@ -201,7 +178,7 @@ test "a call that waits for another thread is given up, and its handle keeps its
   expect client.evaluate("wait_for(1)").starts_with("over_limit: ")
   expect client.wait().contains(`"state":"finished","value":"1"`)
   expect client.evaluate("wait_for(0)", 1).starts_with("over_limit: ")
-  expect client.parts(1) == ["0"]
+  expect client.expand(1) == "0=0"
   expect client.evaluate("wait_for(1)") == "[1]"
 }
 
@@ -269,39 +246,42 @@ test "a call's handles show the value that last came with it, and others show cu
   expect client.evaluate("rows(2)", 1) == "[\{id: 0}, \{id: 1}]"
   expect ["rows(2)", "[total]"].map(source => client.handle_of(source, 1)) == [1, 2]
   expect client.run(2).contains("finished")
-  expect client.parts(1) == [`{id: 0}`, `{id: 1}`]
-  expect [2, 3, 4].map(handle => client.parts(handle)) == [["1"], ["0"], ["1"]]
+  expect client.expand(1) == `0={id: 0}#3 1={id: 1}#4`
+  expect [2, 3, 4].map(handle => client.expand(handle)) == ["0=1", "id=0", "id=1"]
 
   expect client.call("evaluate", `"thread":1,"expression":"rows(2)"`)
     .ends_with(`"value":"[{id: 1}, {id: 2}]","count":2,"handle":1}`)
-  expect [3, 4].map(handle => client.parts(handle)) == [["1"], ["2"]]
-  expect client.parts(1) == [`{id: 1}`, `{id: 2}`]
+  expect [3, 4].map(handle => client.expand(handle)) == ["id=1", "id=2"]
+  expect client.expand(1) == `0={id: 1}#3 1={id: 2}#4`
 
   client.step(1)
-  expect client.parts(each(1, 3)) == ["stale_handle"]
+  expect client.expand(each(1, 3)) == "stale_handle"
 }
 
 test "a call counts wherever it is in the expression, but len and str don't" {
   (expression, expected) = each(
-    ("[total, rows(0)]", "0"),
-    ("[total, true or rows(0)]", "0"),
-    ("[total, len(str(total))]", "1"),
+    ("[total, rows(0)]", "0=0 1=[]#2"),
+    ("[total, true or rows(0)]", "0=0 1=true"),
+    ("[total, len(str(total))]", "0=1 1=1"),
   )
   var client = two_adders()
   handle = client.handle_of(expression, 1)
   expect client.run(2).contains("finished")
-  expect client.parts(handle)[0] == expected
+  expect client.expand(handle) == expected
 }
 
 test "a call's handle keeps its value until another list or record comes with it" {
-  (late, outer, inner) =
-    each(("5", "[7]", "7"), ("1 / (1 - total)", "[7]", "7"), ("\{a: 8}", "8", "value_gone"))
+  (late, outer, inner) = each(
+    ("5", "0=[7]#2", "0=7"),
+    ("1 / (1 - total)", "0=[7]#2", "0=7"),
+    ("\{a: 8}", "a=8", "value_gone"),
+  )
   var client = two_adders()
   expect client.handle_of("at_first([[7]], {late})", 1) == 1
-  expect client.parts(1) == ["[7]"]
+  expect client.expand(1) == "0=[7]#2"
   expect client.run(2).contains("finished")
   _ = client.evaluate("at_first([[7]], {late})", 1)
-  expect (client.parts(1), client.parts(2)) == ([outer], [inner])
+  expect (client.expand(1), client.expand(2)) == (outer, inner)
 }
 
 test "an evaluated text is whole, and other values are cut" {
@@ -312,7 +292,7 @@ test "an evaluated text is whole, and other values are cut" {
   expect all_rows.size == 392 and all_rows.ends_with(`{id: 39}]"`)
   expect client.evaluate("rows(40)", thread) == "{all_rows[1..121]}…"
   expect client.evaluate("[padded(203)]", thread) == "[\"{"x".repeat(118)}…"
-  expect client.parts(client.handle_of("[padded(203)]", 1)) == ["\"{"x".repeat(119)}…"]
+  expect client.expand(client.handle_of("[padded(203)]", 1)) == "0=\"{"x".repeat(119)}…"
 }
 
 // `blob` gives a list whose first item is its own size.
@@ -368,7 +348,7 @@ test "a call is refused just when its thread's handles would show over 200,000" 
       handle_count = max(handle_count, handle)
     }
 
-    expect client.parts(handle)[0]
-      == (shown.get(handle).map(each => "{each.size}") else "unknown_handle")
+    expect client.expand(handle).cut(' ').0
+      == (shown.get(handle).map(each => "0={each.size}") else "unknown_handle")
   }
 }

@@ -41,7 +41,7 @@ test "racing threads compute the same however much they're inspected" (seed: u32
   }
 
   expect prying.wait() == quiet.wait()
-  expect prying.call("evaluate", `"expression":"g"`) == quiet.call("evaluate", `"expression":"g"`)
+  expect prying.evaluate("g") == quiet.evaluate("g")
 }
 
 // Sometimes pauses, inspects or changes a breakpoint, and then lets a few turns go by.
