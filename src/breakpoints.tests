@@ -1,55 +1,20 @@
 import json
 import random
-import ./client { Client, start_fields }
-import ./group { Outcome }
+import ./client { Client, briefs, start_fields }
+import ./scripts { adding }
 import ./stepping { Step }
-import ./thread { Status }
-
-const adding = `
-  let total = 0
-  fn add(times) {
-    while times > 0 {
-      let seen = total
-      total = seen + 1
-      times = times - 1
-    }
-  }
-  `
 
 const on_lost_update = `"line":5,"condition":"seen != total"`
-
-// As in "breakpoint 5" or "finished".
-fn brief(status: Status) -> Text {
-  if status.reason is some(reason) and status.line is some(line) {
-    "{reason.name} {line}{status.message.map(message => ": {message}") else ""}"
-  } else {
-    status.state.name
-  }
-}
-
-// Makes a run or a run_all call, and waits for its result.
-fn Client.result_of<T: json.Json + Owned>(edit self, name: Str, fields: Str) -> T {
-  expect @call(name, fields) == "open"
-  reply = json.parse(@wait().lines().last() else panic("the call was answered"))
-  reply.at("result").decode<T>()
-}
-
-fn Client.stop_of(edit self, id: Int, step: Str = "") -> Text {
-  brief(@result_of<Status>("run", "\"thread\":{id}{step}"))
-}
 
 test "a breakpoint catches each lost update, and the race comes out the same" {
   var client = Client.new(adding, ["add(3)", "add(3)"])
   _ = client.call("set_breakpoint", on_lost_update)
   for seen in 0..3 {
-    outcome = client.result_of<Outcome>("run_all", "")
-    expect outcome.threads.map(status => brief(status)) == ["held 6", "breakpoint 5"]
-    expect outcome.cause == 2
+    expect client.run_all() == ["cause 2: 1 held add 6, 2 breakpoint add 5"]
     expect client.evaluate("[seen, total]", 2) == "[{seen}, {seen + 1}]"
   }
 
-  expect client.result_of<Outcome>("run_all", "").threads.map(status => brief(status))
-    == ["finished", "finished"]
+  expect client.run_all() == ["finished of 1: 3", "finished of 2: 3", "1 finished 3, 2 finished 3"]
   expect client.evaluate("total") == "3"
 }
 
@@ -57,29 +22,33 @@ test "a breakpoint catches each lost update, and the race comes out the same" {
 fn overtaken(has_breakpoint: Bool) -> Client {
   var client = Client.new(adding, ["add(1)", "add(1)"])
   if has_breakpoint { _ = client.call("set_breakpoint", on_lost_update) }
-  for line in 3..=5 { expect client.stop_of(1, `,"step":"into"`) == "step {line}" }
-  expect client.stop_of(2) == "finished"
+  for line in 3..=5 { expect briefs(client.run(1, :into)) == ["1 step add {line}"] }
+  expect briefs(client.run(2)) == ["2 finished 1"]
   client
 }
 
 test "a condition that comes true while a thread is stopped on its line stops it once" {
   var client = overtaken(has_breakpoint: true)
-  expect client.stop_of(1, each("", `,"step":"into"`, `,"step":"out"`)) == "breakpoint 5"
+  expect briefs(client.run(1, each(none, some(Step.into), some(Step.out))))
+    == ["1 breakpoint add 5"]
   expect client.evaluate("[seen, total]", 1) == "[0, 1]"
-  expect client.stop_of(1) == "finished"
+  expect briefs(client.run(1)) == ["1 finished 1"]
   expect client.evaluate("total") == "1"
 }
 
 test "the second check is of the line's breakpoint as it then is" {
   (replacement, expected) = each(
-    (`"line":5`, "breakpoint 5"),
-    (`"line":5,"condition":"1 / seen > 0"`, "breakpoint 5: the condition failed: division by zero"),
-    (`"line":5,"condition":"seen == total"`, "finished"),
+    (`"line":5`, "1 breakpoint add 5"),
+    (
+      `"line":5,"condition":"1 / seen > 0"`,
+      "1 breakpoint add 5: the condition failed: division by zero",
+    ),
+    (`"line":5,"condition":"seen == total"`, "1 finished 1"),
   )
   var client = overtaken(has_breakpoint: true)
   if each(false, true) { _ = client.call("clear_breakpoint", `"line":5`) }
   _ = client.call("set_breakpoint", replacement)
-  expect client.stop_of(1) == expected
+  expect briefs(client.run(1)) == [expected]
 }
 
 test "a breakpoint that's first set after a thread arrived, or is cleared, doesn't stop it" {
@@ -87,7 +56,7 @@ test "a breakpoint that's first set after a thread arrived, or is cleared, doesn
     each((false, "set_breakpoint", on_lost_update), (true, "clear_breakpoint", `"line":5`))
   var client = overtaken(has_breakpoint)
   expect client.send(name, fields).contains("result")
-  expect client.stop_of(1) == "finished"
+  expect briefs(client.run(1)) == ["1 finished 1"]
 }
 
 // Each thread prints the very value that the condition on line 4 tests.

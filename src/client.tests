@@ -1,7 +1,10 @@
 // A client for tests, which talks to a session in JSON without a network.
 import json
+import ./group { Outcome }
 import ./inspection { Page, ValueView }
 import ./session { Session }
+import ./stepping { Step }
+import ./thread { Status }
 
 pub type Client { pub readonly session: Session = Session.new(), pub last_id: Int = 0 }
 
@@ -68,9 +71,23 @@ pub fn Client.wait(edit self, turns: Int = 1000) -> Text {
   @session.take_outgoing()
 }
 
-pub fn Client.run(edit self, id: Int) -> Text {
-  expect @call("run", "\"thread\":{id}") == "open"
+// Leaves a call open, and returns its id.
+pub fn Client.open(edit self, name: Str, fields: Str = "") -> Int {
+  expect @send(name, fields) == ""
+  @last_id
+}
+
+// Runs a thread, and returns the lines that the session then sends.
+pub fn Client.run(edit self, id: Int, step: Step? = none) -> Text {
+  step_field = step.map(kind => ",\"step\":\"{kind.name}\"") else ""
+  _ = @open("run", "\"thread\":{id}{step_field}")
   @wait()
+}
+
+// Runs threads together, and describes the lines that the session then sends.
+pub fn Client.run_all(edit self, fields: Str = "") -> List<Text> {
+  _ = @open("run_all", fields)
+  briefs(@wait())
 }
 
 pub fn evaluate_fields(expression: Str, thread: Int? = none, frame: Int? = none) -> Text {
@@ -105,4 +122,29 @@ pub fn Client.expand(edit self, handle: Int, paging: Str = "") -> Text {
   page.variables
     .map(view => "{view.name}={view.value}{view.handle.map(h => "#{h}") else ""}")
     .join(" ")
+}
+
+// Describes each event, and each result that has one or more statuses.
+pub fn briefs(lines: Str) -> List<Text> {
+  lines.lines().map(line => {
+    message = json.parse(line)
+    result = message.at("result")
+    if message.at("event").as_text() is some(event) {
+      text = message.at(if event == "output" { "text" } else { "value" }).text()
+      return "{event} of {message.at("thread").int()}: {text}"
+    }
+
+    if result.get("threads") is none { return brief(result.decode<Status>()) }
+    outcome = result.decode<Outcome>()
+    cause = outcome.cause.map(id => "cause {id}: ") else ""
+    cause + outcome.threads.map(status => brief(status)).join(", ")
+  })
+}
+
+// As in "1 breakpoint add 5", "2 finished 3" or "3 error bad 19: no".
+fn brief(status: Status) -> Text {
+  line = status.line.map(number => "{number}")
+  parts = [status.reason?.name else status.state.name, status.function, line, status.value]
+  message = status.message.map(text => ": {text}") else ""
+  "{status.thread} {parts.filter_map(part => part).join(" ")}{message}"
 }

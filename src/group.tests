@@ -1,17 +1,9 @@
-import ./client { Client }
+import ./client { Client, briefs }
 import ./datum { Datum }
 import ./inspection { StackView }
+import ./scripts { with_adding }
 
-const script = `
-  let total = 0
-  fn add(n) {
-    while n > 0 {
-      let t = total
-      total = t + 1
-      n = n - 1
-    }
-    return total
-  }
+const script = with_adding(`
   fn outer() {
     let x = add(2)
     print x
@@ -30,45 +22,10 @@ const script = `
     }
     return l
   }
-  `
-
-// As in "1 breakpoint add 5" or "2 finished 3".
-fn brief(status: Status) -> Text {
-  line = status.line.map(number => "{number}")
-  parts = [status.reason?.name else status.state.name, status.function, line, status.value]
-  "{status.thread} {parts.filter_map(part => part).join(" ")}"
-}
-
-// Describes each event, and each result that has one or more statuses.
-fn briefs(lines: Str) -> List<Text> {
-  lines.lines().map(line => {
-    message = json.parse(line)
-    result = message.at("result")
-    if message.at("event").as_text() is some(event) {
-      text = message.at(if event == "output" { "text" } else { "value" }).text()
-      return "{event} of {message.at("thread").int()}: {text}"
-    }
-
-    if result.get("threads") is none { return brief(result.decode<Status>()) }
-    outcome = result.decode<Outcome>()
-    cause = outcome.cause.map(id => "cause {id}: ") else ""
-    cause + outcome.threads.map(status => brief(status)).join(", ")
-  })
-}
+  `)
 
 fn ids(lines: Str) -> List<Int> {
   lines.lines().filter_map(line => json.parse(line).at("id").as_int())
-}
-
-// Leaves a call open, and returns its id.
-fn Client.open(edit self, name: Str, fields: Str = "") -> Int {
-  expect @send(name, fields) == ""
-  @last_id
-}
-
-fn Client.run_all(edit self, fields: Str = "") -> List<Text> {
-  _ = @open("run_all", fields)
-  briefs(@wait())
 }
 
 fn Client.locals_handle(edit self, id: ThreadId) -> Int {
@@ -126,7 +83,7 @@ test "one member's breakpoint holds the others, and the race goes on from there"
 
 test "a held thread can be paused, run alone or killed like any other" {
   var client = Client.new(script, ["add(2)", "add(1)", "bad()"])
-  expect client.run_all() == ["cause 3: 1 held add 4, 2 held add 4, 3 error bad 19"]
+  expect client.run_all() == ["cause 3: 1 held add 4, 2 held add 4, 3 error bad 19: no"]
   expect briefs(client.send("pause", `"thread":1`)) == ["1 held add 4"]
   _ = client.call("set_breakpoint", `"line":4`)
   expect briefs(client.run(2)) == ["2 finished 1"]
@@ -204,7 +161,7 @@ test "a refused run_all resumes nothing, and leaves every handle working" {
   )
   expect client.call("run_all", fields) == expected
   expect client.call("threads", "") == before
-  expect handles.map(handle => client.expand(handle)) == ["n=1", ""]
+  expect handles.map(handle => client.expand(handle)) == ["times=1", ""]
 
   // With no list, the failed thread and the running one are left out.
   expect client.run_all() == ["finished of 1: 1", "1 finished 1"]
@@ -225,13 +182,13 @@ test "one member steps while the others run freely" {
 test "another member's error ends a step over inside the call" {
   var client = Client.new(script, ["outer()", "bad()"])
   expect client.run_all(step_over) == ["cause 1: 1 step outer 11, 2 held bad 18"]
-  expect client.run_all(step_over) == ["cause 2: 1 held add 3, 2 error bad 19"]
+  expect client.run_all(step_over) == ["cause 2: 1 held add 3, 2 error bad 19: no"]
   handle = client.locals_handle(1)
   expect client.call("run_all", `"threads":[1,2]`) == "thread_failed"
   expect client.call("run_all", `"threads":[9,2]`) == "unknown_thread"
   expect client.call("run_all", each(`"threads":[1,1]`, `"threads":[]`, `"step":"over"`))
     == "bad_request"
-  expect client.expand(handle) == "n=2"
+  expect client.expand(handle) == "times=2"
   expect client.run_all() == ["output of 1: 2", "finished of 1: nil", "1 finished nil"]
 }
 
@@ -248,7 +205,7 @@ test "every member's handles go stale, even if it never moves, and no other thre
   handles = [1, 2, 3].map(id => client.locals_handle(id))
   expect client.run_all(`"threads":[2,1],"thread":1,"step":"into"`)
     == ["cause 1: 1 step add 3, 2 held add 2"]
-  expect handles.map(handle => client.expand(handle)) == ["stale_handle", "stale_handle", "n=1"]
+  expect handles.map(handle => client.expand(handle)) == ["stale_handle", "stale_handle", "times=1"]
   expect briefs(client.send("threads", "")) == ["1 step add 3, 2 held add 2, 3 entry add 2"]
 }
 

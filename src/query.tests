@@ -2,6 +2,7 @@ import json
 import random
 import ./client { Client, start_fields }
 import ./model { Sample }
+import ./scripts { with_adding }
 
 const shop = `
   let prices = [3, 4, 5]
@@ -57,8 +58,7 @@ test "a call's list has a handle until its thread resumes" {
   expect client.call("evaluate", `"thread":1,"expression":"repeated(items, 3)"`)
     == `{"name":"repeated(items, 3)","type":"list","value":"[10, 20, 10, 20]","count":4,"handle":1}`
   expect client.expand(1) == "0=10 1=20 2=10 3=20"
-  expect client.call("run", `"thread":1,"step":"into"`) == "open"
-  expect client.wait().contains("step")
+  expect client.run(1, :into).contains("step")
   expect client.expand(1) == "stale_handle"
   expect client.call("evaluate", `"expression":"repeated(prices, 4)"`)
     == `{"name":"repeated(prices, 4)","type":"list","value":"[3, 4, 5, 3, 4, 5]","count":6}`
@@ -203,15 +203,7 @@ test "a call gives the value or the message of a thread that's started just afte
   }
 }
 
-const listing = `
-  let total = 0
-  fn add(times) {
-    while times > 0 {
-      let seen = total
-      total = seen + 1
-      times = times - 1
-    }
-  }
+const listing = with_adding(`
   fn rows(k) {
     let l = []
     while len(l) < k {
@@ -232,14 +224,9 @@ const listing = `
     }
     return late
   }
-  `
+  `)
 
 fn two_adders() -> Client { Client.new(listing, ["add(1)", "add(1)"]) }
-
-fn Client.step(edit self, id: Int) {
-  expect @call("run", "\"thread\":{id},\"step\":\"into\"") == "open"
-  expect @wait().contains("step")
-}
 
 test "a call's handles show the value that last came with it, and others show current values" {
   var client = two_adders()
@@ -254,7 +241,7 @@ test "a call's handles show the value that last came with it, and others show cu
   expect [3, 4].map(handle => client.expand(handle)) == ["id=1", "id=2"]
   expect client.expand(1) == `0={id: 1}#3 1={id: 2}#4`
 
-  client.step(1)
+  expect client.run(1, :into).contains("step")
   expect client.expand(each(1, 3)) == "stale_handle"
 }
 
@@ -330,7 +317,7 @@ test "a call is refused just when its thread's handles would show over 200,000" 
 
     thread = if rng.below(4) == 0 { 2 } else { 1 }
     if rng.below(40) == 0 {
-      client.step(thread)
+      expect client.run(thread, :into).contains("step")
       handles.retain((key, _) => key.0 != thread)
       shown.retain((_, each) => each.thread != thread)
     }

@@ -1,0 +1,17 @@
+// Scripts that several files of tests share.
+
+// Threads that run `add` side by side lose each other's updates, on line 5.
+pub const adding = `
+  let total = 0
+  fn add(times) {
+    while times > 0 {
+      let seen = total
+      total = seen + 1
+      times = times - 1
+    }
+    return total
+  }
+  `
+
+// The functions begin on line 10.
+pub fn with_adding(functions: Str) -> Text { "{adding}\n{functions}" }
