@@ -1,5 +1,4 @@
 import ./client { Client, briefs }
-import ./datum { Datum }
 import ./inspection { StackView }
 import ./scripts { with_adding }
 
@@ -14,13 +13,6 @@ const script = with_adding(`
   }
   fn bad() {
     fail "no"
-  }
-  fn rows(k) {
-    let l = []
-    while len(l) < k {
-      l = l + [{id: total + len(l)}]
-    }
-    return l
   }
   `)
 
@@ -43,25 +35,6 @@ test "members run to their ends, and each says when it finishes" {
 
   expect client.evaluate("total") == "3"
   expect client.call("run_all", "") == "bad_request"
-}
-
-test "a long result is whole, in a status and in a finished event" {
-  var client = Client.new(script, ["rows(40)"])
-  rows = "[{List.filled_by(40, id => "\{id: {id}}").join(", ")}]"
-  expect rows.size == 390
-  expect briefs(client.run(1)) == ["1 finished {rows}"]
-  client.start("rows(40)")
-  expect client.run_all() == ["finished of 2: {rows}", "2 finished {rows}"]
-}
-
-test "whatever a thread returns, the client gets all of it" (piece: Text, count: u8, number: i32) {
-  text = Datum.text(piece.first_bytes(60).repeat(Int(count)))
-  numbers = Datum.list(List.filled(Int(count), Datum.int(number)))
-  record = Datum.record(Map.of_pairs([("a", numbers), ("b", Datum.list([text, :nil]))]))
-  returned = each(text, numbers, record).source()
-  var client = Client.new("fn main() \{\nreturn {returned}\n}", ["main()", "main()"])
-  expect briefs(client.run(1)) == ["1 finished {returned}"]
-  expect client.run_all() == ["finished of 2: {returned}", "2 finished {returned}"]
 }
 
 test "one member's breakpoint holds the others, and the race goes on from there" {

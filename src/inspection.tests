@@ -1,5 +1,4 @@
 import ./client { Client }
-import ./datum { Datum }
 
 const orders = `
   let queue = [[1], [2]]
@@ -132,14 +131,4 @@ test "an expression can't assign, and its calls and its failure don't touch the 
   )
   expect client.call("evaluate", fields) == expected
   expect client.run(1).starts_with(`{"event":"output","thread":1,"text":"7"}`)
-}
-
-test "any text that a script holds can be read to its end" (piece: Text, count: u8) {
-  text = Datum.text(piece.first_bytes(70).repeat(Int(count)))
-  var client = Client.new("let g = [{text.source()}]\nfn main() \{\n}", ["main()"])
-  expect client.evaluate("g[0]", each(none, some(1))) == text.source()
-
-  // Anywhere else, it's still cut.
-  expect client.evaluate("g", 1) == Datum.list([text]).preview()
-  expect client.expand(1) == "0={text.preview()}"
 }

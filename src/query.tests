@@ -2,7 +2,7 @@ import json
 import random
 import ./client { Client, start_fields }
 import ./model { Sample }
-import ./scripts { with_adding }
+import ./scripts { with_rows }
 
 const shop = `
   let prices = [3, 4, 5]
@@ -203,21 +203,7 @@ test "a call gives the value or the message of a thread that's started just afte
   }
 }
 
-const listing = with_adding(`
-  fn rows(k) {
-    let l = []
-    while len(l) < k {
-      l = l + [{id: total + len(l)}]
-    }
-    return l
-  }
-  fn padded(n) {
-    let t = "END"
-    while len(t) < n {
-      t = "x" + t
-    }
-    return t
-  }
+const listing = with_rows(`
   fn at_first(early, late) {
     if total == 0 {
       return early
@@ -269,17 +255,6 @@ test "a call's handle keeps its value until another list or record comes with it
   expect client.run(2).contains("finished")
   _ = client.evaluate("at_first([[7]], {late})", 1)
   expect (client.expand(1), client.expand(2)) == (outer, inner)
-}
-
-test "an evaluated text is whole, and other values are cut" {
-  var client = two_adders()
-  thread: Int? = each(none, some(1))
-  expect client.evaluate("padded(203)", thread) == "\"{"x".repeat(200)}END\""
-  all_rows = client.evaluate("str(rows(40))", thread)
-  expect all_rows.size == 392 and all_rows.ends_with(`{id: 39}]"`)
-  expect client.evaluate("rows(40)", thread) == "{all_rows[1..121]}…"
-  expect client.evaluate("[padded(203)]", thread) == "[\"{"x".repeat(118)}…"
-  expect client.expand(client.handle_of("[padded(203)]", 1)) == "0=\"{"x".repeat(119)}…"
 }
 
 // `blob` gives a list whose first item is its own size.

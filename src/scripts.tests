@@ -15,3 +15,15 @@ pub const adding = `
 
 // The functions begin on line 10.
 pub fn with_adding(functions: Str) -> Text { "{adding}\n{functions}" }
+
+const rows = `
+  fn rows(k) {
+    let l = []
+    while len(l) < k {
+      l = l + [{id: total + len(l)}]
+    }
+    return l
+  }
+  `
+
+pub fn with_rows(functions: Str) -> Text { with_adding("{rows}\n{functions}") }
