@@ -5,13 +5,12 @@ The program's path is in PROGRAM, and a free port in PORT.
 """
 import json
 import os
-import subprocess
 import sys
 import time
 from concurrent.futures import ThreadPoolExecutor
 
 sys.path.insert(0, os.path.join(os.path.dirname(__file__), "..", "test"))
-from run import PORT, Client
+from run import Client, running_server
 
 CHATTER = """fn chatter() {
   let i = 0
@@ -45,14 +44,9 @@ def read_slowly(line_count, delay):
 
 
 def main():
-    server = subprocess.Popen([os.environ["PROGRAM"], "--listen", f"127.0.0.1:{PORT}"], stdout=subprocess.PIPE)
-    try:
-        assert server.stdout.readline().startswith(b"listening")
-        with ThreadPoolExecutor() as pool:
-            for reader in [pool.submit(read_slowly, 1, 90), pool.submit(read_slowly, 3600, 1 / 20)]:
-                reader.result()
-    finally:
-        server.kill()
+    with running_server(), ThreadPoolExecutor() as pool:
+        for reader in [pool.submit(read_slowly, 1, 90), pool.submit(read_slowly, 3600, 1 / 20)]:
+            reader.result()
 
 
 if __name__ == "__main__":

@@ -3,6 +3,7 @@
 
 The program's path is in PROGRAM, and a free port in PORT.
 """
+import contextlib
 import itertools
 import json
 import os
@@ -12,6 +13,17 @@ import time
 from concurrent.futures import ThreadPoolExecutor
 
 PORT = int(os.environ["PORT"])
+
+
+@contextlib.contextmanager
+def running_server():
+    command = [os.environ["PROGRAM"], "--listen", f"127.0.0.1:{PORT}"]
+    server = subprocess.Popen(command, stdout=subprocess.PIPE)
+    try:
+        assert server.stdout.readline().startswith(b"listening")
+        yield server
+    finally:
+        server.kill()
 
 
 class Client:
@@ -174,13 +186,19 @@ def race_run_together():
         assert list(pool.map(total_of_race_run_together, [False, True, True, True])) == ["102000"] * 4
 
 
+def fill_handles(client, threads):
+    """Shares all of a session's handles among these threads, and returns the last, which is for [49999]."""
+    for first in range(0, 50_000, 25):
+        looks = [client.send("evaluate", thread=threads[number % len(threads)], expression=f"[{number}]".ljust(1000))
+                 for number in range(first, first + 25)]
+        handles = [client.reply(look)["handle"] for look in looks]
+    return handles[-1]
+
+
 def largest_group():
     client = Client(COUNTER)
     threads = [client.start("spin") for _ in range(32)]
-    for first in range(0, 50_000, 25):
-        for look in [client.send("evaluate", thread=threads[number % 32], expression=f"[{number}]".ljust(1000))
-                     for number in range(first, first + 25)]:
-            handle = client.reply(look)["handle"]
+    handle = fill_handles(client, threads)
 
     # These lists nearly fill a line.
     longest = list(range(1, 75_000))
@@ -301,10 +319,7 @@ def every_limit_at_once(body):
         assert client.reply(run)["reason"] == "error"
     for line in range(2, 1002):
         client.call("set_breakpoint", line=line, condition="-" * 999 + "1")
-    for first in range(0, 50_000, 25):
-        for look in [client.send("evaluate", thread=threads[0], expression=f"[{number}]".ljust(1000))
-                     for number in range(first, first + 25)]:
-            handle = client.reply(look)["handle"]
+    handle = fill_handles(client, threads[:1])
     assert len(client.call("threads")["threads"]) == 32
     assert client.call("variables", handle=handle)["variables"][0]["value"] == "49999"
     client.close()
@@ -440,10 +455,7 @@ def client_that_stops_reading():
 
 
 def main():
-    command = [os.environ["PROGRAM"], "--listen", f"127.0.0.1:{PORT}"]
-    server = subprocess.Popen(command, stdout=subprocess.PIPE)
-    try:
-        assert server.stdout.readline().startswith(b"listening")
+    with running_server() as server:
         newcomers_beside_busy_sessions()
         many_sessions()
         inspected_race()
@@ -466,8 +478,6 @@ def main():
         busy.call("hello")
         server.terminate()
         assert server.wait(10) == 0
-    finally:
-        server.kill()
 
 
 if __name__ == "__main__":
