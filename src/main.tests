@@ -178,6 +178,15 @@ test "a bad call is refused, and the connection carries on" {
   })
 }
 
+test "a request that repeats its id is refused once, under the last" {
+  with_server(() => {
+    replies = send("a", [`{"id":80,"id":90,"call":"hello"}`, hello])
+    expect replies.size == 2
+    expect replies[0].starts_with(`{"id":90,"error":{"code":"bad_request",`)
+    expect replies[1] == hello_reply
+  })
+}
+
 test "a line that isn't a request closes the connection" {
   with_server(() => {
     line = each("help", "", "[1]", `{"call":"hello"}`, `{"id":"1"}`, " ".repeat(600_000))
