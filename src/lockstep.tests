@@ -2,7 +2,7 @@
 // from README.md and the plain interpreter.
 import json
 import random
-import ./client { Client, start_fields }
+import ./client { Client, evaluate_fields, start_fields }
 import ./datum { Datum, Variables }
 import ./inspection { Page, StackView, ValueView }
 import ./model { Sample, Visit, first_globals }
@@ -46,16 +46,15 @@ fn PlainThread.status(self) -> Text {
   "stopped {@reason} {@visit.top().function} {@visit.top().line}"
 }
 
-// What a handle stands for: a path that starts among a frame's variables, or with no frame, among
-// the globals. The first `evaluated` of its names were sent as an expression. Or else the path
-// starts at what an expression with a `call` in it gave.
-data Lead {
-  thread: Int,
-  frame: Int?,
-  path: List<Text> = [],
-  evaluated: Int = 0,
-  call: Text? = none,
-}
+// What a `stack` or an `evaluate` can give a handle for.
+type Root =
+  | globals
+  | locals(frame: Int)
+  | expression(frame: Int, place: List<Text>)  // It names a variable, or a part of one.
+  | kept_value(frame: Int, expression: Text)   // What an expression with a call in it last gave.
+
+// What a handle stands for: a root, or the part of one that the path leads to.
+data Lead { thread: Int, root: Root, path: List<Text> = [] }
 
 type Lockstep {
   client: Client,
@@ -69,7 +68,7 @@ type Lockstep {
   last_to_run: Int = 0,
   breakpoints: Map<Int, Trigger> = Map(),
   handles: Map<Int, Lead> = Map(),
-  call_values: Map<Lead, Datum> = Map(),  // What each such expression last gave.
+  kept_values: Map<(Int, Root), Datum> = Map(),  // By thread and root.
   stale_handles: List<Int> = [],
 }
 
@@ -307,23 +306,34 @@ fn Lockstep.note_handle(edit self, handle: Int, lead: Lead) {
   @handles[handle] = lead
 }
 
-// Returns none if another thread has removed it.
-fn Lockstep.value_of(self, lead: Lead) -> Datum? {
-  if lead.call is not none { return @call_values[Lead { ..lead, path: [] }].at(lead.path) }
-  frame = lead.frame else return Datum.record(@globals).at(lead.path)
-  calls = @threads[lead.thread].visit.calls
-  var visible = copy calls[calls.size - 1 - frame].locals
-  if lead.evaluated > 0 {
-    for name, global in @globals { visible[name] = global }
-  }
-
-  Datum.record(visible).at(lead.path)
+fn Lockstep.locals(self, id: Int, frame: Int) -> Variables {
+  calls = @threads[id].visit.calls
+  calls[calls.size - 1 - frame].locals
 }
 
-fn Lockstep.expect_view(edit self, view: ValueView, name: Str, lead: Lead) {
+// All the variables that an expression can name in this frame.
+fn Lockstep.visible(self, id: Int, frame: Int) -> Datum {
+  var variables = @locals(id, frame)
+  for name, global in @globals { variables[name] = global }
+  :record(variables)
+}
+
+// Returns none if another thread has removed it.
+fn Lockstep.value_of(self, lead: Lead) -> Datum? {
+  whole: Datum = match lead.root {
+    :globals => :record(@globals)
+    :locals(frame) => :record(@locals(lead.thread, frame))
+    :expression(frame, place) => try @visible(lead.thread, frame).at(place)
+    :kept_value(_, _) => @kept_values[(lead.thread, lead.root)]
+  }
+
+  whole.at(lead.path)
+}
+
+// A text is whole if it's the answer to an `evaluate`. Anything else is cut.
+fn Lockstep.expect_view(edit self, view: ValueView, name: Str, lead: Lead, is_answer: Bool) {
   expected = @value_of(lead) else panic("only a value that exists is shown")
-  is_whole = expected is :text(_) and lead.evaluated == lead.path.size
-  shown = if is_whole { expected.source() } else { expected.preview() }
+  shown = if is_answer and expected is :text(_) { expected.source() } else { expected.preview() }
   expect (view.name, view.type_name, view.value) == (name, expected.type_name(), shown)
   expect view.count == expected.parts()?.size
   expect (view.handle is none) == (view.count is none)
@@ -340,10 +350,10 @@ fn Lockstep.list_stack(edit self, id: Int) {
   stack = json.decode<StackView>(reply)
   expect stack.frames.map(frame => (frame.function, frame.line))
     == @threads[id].visit.calls.reversed().map(call => (call.function, call.line))
-  @note_handle(stack.globals, Lead { thread: id, frame: none })
+  @note_handle(stack.globals, Lead { thread: id, root: :globals })
   for number, frame in stack.frames {
     expect frame.frame == number
-    @note_handle(frame.locals, Lead { thread: id, frame: number })
+    @note_handle(frame.locals, Lead { thread: id, root: :locals(number) })
   }
 }
 
@@ -361,18 +371,24 @@ fn Lockstep.expand(edit self, handle: Int) {
   names = parts.keys()[min(start, parts.size)..].first_items(count)
   expect page.total == parts.size and page.variables.size == names.size
   for index, view in page.variables {
-    @expect_view(view, names[index], Lead { ..lead, path: lead.path + [names[index]] })
+    part = Lead { ..lead, path: lead.path + [names[index]] }
+    @expect_view(view, names[index], part, is_answer: false)
   }
 }
 
+// Returns the result, or the error's code.
+fn Lockstep.send_evaluate(edit self, expression: Str, id: Int?, frame: Int?) -> Text {
+  @client.call("evaluate", evaluate_fields(expression, id, frame))
+}
+
 // Evaluates a variable, or some part of one, in any of a stopped thread's frames.
-fn Lockstep.evaluate(edit self, id: Int) {
+fn Lockstep.evaluate_place(edit self, id: Int) {
   if @threads[id].run is not none { return }
   frame = @rng.below(@threads[id].visit.calls.size)
-  var lead = Lead { thread: id, frame, evaluated: 1 }, expression = ""
-  while @value_of(lead)?.parts() is some(parts) and not parts.is_empty() {
+  var place = List<Text>(), expression = ""
+  while @visible(id, frame).at(place)?.parts() is some(parts) and not parts.is_empty() {
     name = parts.keys()[@rng.below(parts.size)]
-    expression += if lead.path.is_empty() {
+    expression += if place.is_empty() {
       name
     } else if name[0].is_digit() {
       "[{name}]"
@@ -380,30 +396,26 @@ fn Lockstep.evaluate(edit self, id: Int) {
       ".{name}"
     }
 
-    lead.path.push(name)
+    place.push(name)
     if @rng.below(3) == 0 { break }
   }
 
-  lead.evaluated = lead.path.size
-  reply =
-    @client.call("evaluate", "\"thread\":{id},\"frame\":{frame},\"expression\":\"{expression}\"")
-  @expect_view(json.decode<ValueView>(reply), expression, lead)
+  lead = Lead { thread: id, root: :expression(frame, place) }
+  reply = @send_evaluate(expression, id, frame)
+  @expect_view(json.decode<ValueView>(reply), expression, lead, is_answer: true)
 }
 
 // Calls a function, with or without a thread. The model's own state stays as it is.
 fn Lockstep.evaluate_call(edit self, id: Int) {
   function = @rng.below(3)
-  var place = "", argument = "2", n = 2
-  if @threads[id].run is none and @rng.below(2) == 0 {
-    calls = @threads[id].visit.calls.reversed()
-    frame = @rng.below(calls.size)
-    :int(local) = calls[frame].locals["n"] else panic("n is an int")
-    place = "\"thread\":{id},\"frame\":{frame},"
-    argument = "n"
-    n = local
+  (reply, n) = if @threads[id].run is none and @rng.below(2) == 0 {
+    frame = @rng.below(@threads[id].visit.calls.size)
+    :int(local) = @locals(id, frame)["n"] else panic("n is an int")
+    (@send_evaluate("f{function}(n)", id, frame), local)
+  } else {
+    (@send_evaluate("f{function}(2)", none, none), 2)
   }
 
-  reply = @client.call("evaluate", "{place}\"expression\":\"f{function}({argument})\"")
   if @sample.ending_alone(function, n, @globals) is :finished(result) {
     expect json.decode<ValueView>(reply).value == "{result}"
   } else {
@@ -416,21 +428,20 @@ fn Lockstep.evaluate_list_with_call(edit self, id: Int) {
   if @threads[id].run is not none { return }
   frame = @rng.below(@threads[id].visit.calls.size)
   expression = "[box, f0(1)]"
-  reply =
-    @client.call("evaluate", "\"thread\":{id},\"frame\":{frame},\"expression\":\"{expression}\"")
+  reply = @send_evaluate(expression, id, frame)
   :finished(result) = @sample.ending_alone(0, 1, @globals) else {
     expect reply == "evaluation_error"
     return
   }
 
-  lead = Lead { thread: id, frame, call: expression }
-  @call_values[lead] = :list([@globals["box"], :int(result)])
-  @expect_view(json.decode<ValueView>(reply), expression, lead)
+  lead = Lead { thread: id, root: :kept_value(frame, expression) }
+  @kept_values[(id, lead.root)] = :list([@globals["box"], :int(result)])
+  @expect_view(json.decode<ValueView>(reply), expression, lead, is_answer: true)
 }
 
 fn Lockstep.inspect(edit self, id: Int) {
   match @rng.below(11) {
-    0 | 1 => @evaluate(id)
+    0 | 1 => @evaluate_place(id)
     10 => @evaluate_list_with_call(id)
     2 if @rng.choice(@stale_handles) is some(handle) => {
       expect @client.expand(handle) == "stale_handle"
