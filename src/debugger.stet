@@ -42,12 +42,22 @@ pub type Debugger {
 
   // Nor is it left open once none of them is. The helpers that are left out of this and the next
   // two claims are called partway through a stop.
-  claim every method except [report_stop, hold_members, report, report_member] {
+  claim every method except [
+    hold_others_and_report,
+    hold_members,
+    report_and_forget_if_ended,
+    add_to_group_answer,
+  ] {
     if (old self).has_no_idle_group() { @has_no_idle_group() }
   }
 
   // Once one member stops, none of the others is running.
-  claim every method except [report_stop, hold_members, report, report_member] {
+  claim every method except [
+    hold_others_and_report,
+    hold_members,
+    report_and_forget_if_ended,
+    add_to_group_answer,
+  ] {
     every id: ThreadId, other: ThreadId, group: GroupId {
       if (old self).is_running_in(id, group) and @is_stopped(id) {
         not @is_running_in(other, group)
@@ -56,7 +66,12 @@ pub type Debugger {
   }
 
   // A step over is held only for another member's breakpoint, error or pause.
-  claim every method except [report_stop, hold_members, report, report_member] {
+  claim every method except [
+    hold_others_and_report,
+    hold_members,
+    report_and_forget_if_ended,
+    add_to_group_answer,
+  ] {
     every id: ThreadId {
       if (old self).run_of(id) is some(run) and run.step == :over and @reason_of(id) == :held {
         any other: ThreadId {
@@ -80,11 +95,17 @@ pub type Debugger {
   // Stopping and resuming change no global, and no thread's calls or locals.
   claim every method except [load, take_turn, advance] { @has_same_values(old self) }
 
-  // Only a turn moves the line, so no call can send a thread to the back of it.
+  // Only a turn moves the queue of running threads, so no call can send a thread to the back of it.
   claim every method except [take_turn, advance] { @last_to_run == old @last_to_run }
 
   // A run call is never lost or answered twice: it leaves its thread just as a notice answers it.
-  claim every method except [resume, resume_all, report, report_stop, take_notices] {
+  claim every method except [
+    resume,
+    resume_all,
+    report_and_forget_if_ended,
+    hold_others_and_report,
+    take_notices,
+  ] {
     every call: CallId { @answers_owed(call) == (old self).answers_owed(call) }
   }
 
@@ -128,7 +149,7 @@ pub fn Debugger.pause(edit self, id: ThreadId) -> Status fails Refusal {
   @require_thread(id)
   run = @threads[id].current_run()
   @threads[id].pause()
-  @report_stop(id, run)
+  @hold_others_and_report(id, run)
 }
 
 pub fn Debugger.pause_all(edit self) {
@@ -156,7 +177,7 @@ pub fn Debugger.pause_all(edit self) {
 
     run = @threads[id].current_run() else continue
     @threads[id].pause()
-    _ = @report(id, run)
+    _ = @report_and_forget_if_ended(id, run)
   }
 }
 
@@ -168,5 +189,5 @@ pub fn Debugger.kill(edit self, id: ThreadId) -> Status fails Refusal {
   @require_thread(id)
   run = @threads[id].current_run()
   @threads[id].kill()
-  @report_stop(id, run)
+  @hold_others_and_report(id, run)
 }

@@ -31,7 +31,7 @@ pub fn Debugger.load(edit self, source: Str) fails Refusal {
 
     run = @threads[id].current_run()
     @threads[id].kill()
-    _ = @report(id, run)
+    _ = @report_and_forget_if_ended(id, run)
   }
 
   @script = script

@@ -1,9 +1,9 @@
 // Answers the call that was running a thread, once that thread has stopped or ended.
 part of debugger
 
-// Reports a thread that has stopped or ended on its own, and not along with all the others. A
-// member stops its whole group, unless it has ended and wasn't taking the step.
-fn Debugger.report_stop(edit self, id: ThreadId, run: Run?) -> Status {
+// For a thread that has stopped or ended on its own, and not along with all the others. A member
+// holds the rest of its group, unless it has ended and wasn't taking the step.
+fn Debugger.hold_others_and_report(edit self, id: ThreadId, run: Run?) -> Status {
   proved require not @is_running(id)
   claim every call: CallId {
     @answers_owed(call)
@@ -26,19 +26,19 @@ fn Debugger.report_stop(edit self, id: ThreadId, run: Run?) -> Status {
     }
   }
 
-  claim every other: ThreadId { @place_in_line(other) <= (old self).place_in_line(other) }
+  claim every other: ThreadId { @place_in_queue(other) <= (old self).place_in_queue(other) }
   claim @keeps_no_idle_group(old self, run)
 
   if run is some(Run { caller: :run_all(group), step, .. }) {
     if step is not none or not @threads[id].has_ended() { @hold_members(group, id) }
   }
 
-  @report(id, run)
+  @report_and_forget_if_ended(id, run)
 }
 
 // For a thread that isn't running: answers the call that was running it, unless that has other
 // members running, and forgets the thread if it has ended.
-fn Debugger.report(edit self, id: ThreadId, run: Run?) -> Status {
+fn Debugger.report_and_forget_if_ended(edit self, id: ThreadId, run: Run?) -> Status {
   claim every call: CallId {
     @answers_owed(call)
       == (old self).answers_owed(call) + if run?.caller == :run(call) { 1 } else { 0 }
@@ -51,13 +51,13 @@ fn Debugger.report(edit self, id: ThreadId, run: Run?) -> Status {
     identical(@threads, old @threads)
   }
 
-  claim every other: ThreadId { @place_in_line(other) <= (old self).place_in_line(other) }
+  claim every other: ThreadId { @place_in_queue(other) <= (old self).place_in_queue(other) }
   claim @keeps_no_idle_group(old self, run)
 
   status = @threads[id].status()
   match run?.caller {
     some(:run(call)) => @notices.push(:run_ended(call, status))
-    some(:run_all(group)) => @report_member(group, status)
+    some(:run_all(group)) => @add_to_group_answer(group, status)
     none => {}
   }
 
@@ -65,7 +65,8 @@ fn Debugger.report(edit self, id: ThreadId, run: Run?) -> Status {
   status
 }
 
-fn Debugger.report_member(edit self, group: GroupId, status: Status) {
+// Sends that answer if no member is still running.
+fn Debugger.add_to_group_answer(edit self, group: GroupId, status: Status) {
   if status.value is some(value) { @notices.push(:member_finished(status.thread, value)) }
   @groups[group].statuses.push(status)
   if @threads.any((_, each) => each.is_running_in(group)) { return }

@@ -142,19 +142,21 @@ spec fn is_rising(ids: [ThreadId]) -> Bool {
   }
 }
 
-// Threads wait in a line that goes up through the ids after the last to run, and then starts again.
+// Threads wait in a queue that goes up through the ids after the last to run, and then starts
+// again.
 spec fn is_ahead(id: ThreadId, other: ThreadId, last_to_run: ThreadId) -> Bool {
   if (id > last_to_run) == (other > last_to_run) { id < other } else { id > last_to_run }
 }
 
-// The most turns that others can take before this thread has one.
-spec fn Debugger.place_in_line(self, id: ThreadId) -> Int {
+// The most moves that others can make before this thread makes one. A turn that only stops its
+// thread at a breakpoint's second check isn't a move, and leaves the queue's order as it was.
+spec fn Debugger.place_in_queue(self, id: ThreadId) -> Int {
   claim if @threads.has(id) { 0 <= result < 32 }
 
   @threads.keys().count(other => is_ahead(other, id, @last_to_run))
 }
 
-spec fn Debugger.is_first_in_line(self, id: ThreadId) -> Bool {
+spec fn Debugger.is_first_in_queue(self, id: ThreadId) -> Bool {
   @is_running(id) and every other: ThreadId {
     if @is_running(other) { not is_ahead(other, id, @last_to_run) }
   }
@@ -162,7 +164,7 @@ spec fn Debugger.is_first_in_line(self, id: ThreadId) -> Bool {
 
 // It's this thread's turn, but it has to stop for a breakpoint before it moves.
 spec fn Debugger.is_caught(self, id: ThreadId) -> Bool {
-  @is_first_in_line(id) and @threads[id].must_stop_first(@breakpoints, @script.globals)
+  @is_first_in_queue(id) and @threads[id].must_stop_first(@breakpoints, @script.globals)
 }
 
 // --- The answers that calls are owed ---

@@ -24,7 +24,7 @@ pub fn Debugger.take_turn(edit self) {
     not moved.must_stop_first(old @breakpoints, old @script.globals)
   }
 
-  // It stops there instead. That changes no value, and it's still first in line.
+  // It stops there instead. That changes no value, and it's still first in the queue.
   claim every id: ThreadId {
     if (old self).is_caught(id) {
       @reason_of(id) == :breakpoint
@@ -35,12 +35,12 @@ pub fn Debugger.take_turn(edit self) {
     }
   }
 
-  // Otherwise each running thread has this turn, or moves up the line, or is held with the one that
-  // had it.
+  // Otherwise each running thread has this turn, or moves up the queue, or is held with the one
+  // that had it.
   spec is_move = not any id: ThreadId { (old self).is_caught(id) }
   claim every id: ThreadId {
     if is_move and (old self).is_running(id) and id != @last_to_run {
-      (@is_running(id) and @place_in_line(id) < (old self).place_in_line(id))
+      (@is_running(id) and @place_in_queue(id) < (old self).place_in_queue(id))
         or (@has_held(old self, id, (old self).run_of(@last_to_run))
           and not @is_running(@last_to_run))
     }
@@ -59,22 +59,22 @@ pub fn Debugger.take_turn(edit self) {
 }
 
 fn Debugger.advance(edit self, id: ThreadId) {
-  proved require @is_first_in_line(id)
+  proved require @is_first_in_queue(id)
   claim terminates
   claim @last_to_run == id and @only_holds_beside(old self, id)
   claim every other: ThreadId {
     if (old self).is_running(other) and other != id {
-      (@is_running(other) and @place_in_line(other) < (old self).place_in_line(other))
+      (@is_running(other) and @place_in_queue(other) < (old self).place_in_queue(other))
         or (@has_held(old self, other, (old self).run_of(id)) and not @is_running(id))
     }
   }
 
   @last_to_run = id
 
-  // This thread has gone from the front of the line to the back.
+  // This thread has gone from the front of the queue to the back.
   prove every other: ThreadId {
     if @is_running(other) and other != id {
-      @place_in_line(other) < (old self).place_in_line(other)
+      @place_in_queue(other) < (old self).place_in_queue(other)
     }
   }
 
@@ -84,7 +84,7 @@ fn Debugger.advance(edit self, id: ThreadId) {
   current.advance(@script.functions, @breakpoints, edit @script.globals, edit printed)
   is_running = current.state is :running(_)
   for text in take printed { @notices.push(:output(id, text)) }
-  if not is_running { _ = @report_stop(id, run) }
+  if not is_running { _ = @hold_others_and_report(id, run) }
 
   // A turn moves no other thread. Saying so keeps the search for the claims above short.
   prove @only_holds_beside(old self, id)
@@ -106,7 +106,7 @@ fn Debugger.check_again(edit self, id: ThreadId) -> Bool {
 
   run = @threads[id].current_run()
   if not @threads[id].check_again(@breakpoints, @script.globals) { return false }
-  _ = @report_stop(id, run)
+  _ = @hold_others_and_report(id, run)
   true
 }
 
