@@ -155,7 +155,7 @@ pub fn Debugger.pause(edit self, id: ThreadId) -> Status fails Refusal {
 pub fn Debugger.pause_all(edit self) {
   claim every id: ThreadId {
     if (old self).is_running(id) {
-      @has_paused(old self, id)
+      @has_stopped_in_place(old self, id, :pause)
     } else {
       identical(@threads.get(id), (old @threads).get(id))
     }
@@ -165,7 +165,7 @@ pub fn Debugger.pause_all(edit self) {
   for at, id in ids {
     invariant every other: ThreadId {
       if (old self).is_running(other) and ids[..at].has(other) {
-        @has_paused(old self, other)
+        @has_stopped_in_place(old self, other, :pause)
       } else {
         identical(@threads.get(other), (old @threads).get(other))
       }

@@ -82,7 +82,7 @@ fn check_members(members: [ThreadId], stepping: ThreadId?) fails Refusal {
 fn Debugger.hold_members(edit self, group: GroupId, cause: ThreadId) {
   claim every id: ThreadId {
     if (old self).is_running_in(id, group) {
-      @has_held_in(old self, id, group)
+      @has_stopped_in_place(old self, id, :held)
     } else {
       identical(@threads.get(id), (old @threads).get(id))
     }
@@ -95,7 +95,7 @@ fn Debugger.hold_members(edit self, group: GroupId, cause: ThreadId) {
   for at, id in ids {
     invariant every other: ThreadId {
       if (old self).is_running_in(other, group) and ids[..at].has(other) {
-        @has_held_in(old self, other, group)
+        @has_stopped_in_place(old self, other, :held)
       } else {
         identical(@threads.get(other), (old @threads).get(other))
       }

@@ -20,7 +20,7 @@ fn Debugger.hold_others_and_report(edit self, id: ThreadId, run: Run?) -> Status
     } else if run is some(Run { caller: :run_all(group), step, .. })
         and (step is not none or (old self).is_stopped(id))
         and (old self).is_running_in(other, group) {
-      @has_held_in(old self, other, group)
+      @has_stopped_in_place(old self, other, :held)
     } else {
       identical(@threads.get(other), (old @threads).get(other))
     }

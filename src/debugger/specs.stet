@@ -51,20 +51,21 @@ pub spec fn Debugger.only_holds_beside(self, earlier: Debugger, id: ThreadId) ->
 
 // The thread was running in the same group as `run`, and has been held just where it was.
 spec fn Debugger.has_held(self, earlier: Debugger, id: ThreadId, run: Run?) -> Bool {
-  run?.caller is some(:run_all(group)) and @has_held_in(earlier, id, group)
+  run?.caller is some(:run_all(group))
+    and earlier.is_running_in(id, group)
+    and @has_stopped_in_place(earlier, id, :held)
 }
 
-spec fn Debugger.has_held_in(self, earlier: Debugger, id: ThreadId, group: GroupId) -> Bool {
-  earlier.is_running_in(id, group)
-    and @threads.get(id) is some(now)
-    and now.state is :stopped(:held, _)
-    and earlier.threads.get(id) is some(was)
-    and identical(now.stack, was.stack)
-}
-
-spec fn Debugger.has_paused(self, earlier: Debugger, id: ThreadId) -> Bool {
+// The thread is stopped for this reason, with the calls and locals that it had earlier.
+spec fn Debugger.has_stopped_in_place(
+  self,
+  earlier: Debugger,
+  id: ThreadId,
+  reason: Reason,
+) -> Bool {
   @threads.get(id) is some(now)
-    and now.state is :stopped(:pause, _)
+    and now.state is :stopped(why, _)
+    and why == reason
     and earlier.threads.get(id) is some(was)
     and identical(now.stack, was.stack)
 }
