@@ -4,12 +4,12 @@ import ./globals { Globals }
 import ./operators { truth_of }
 import ./refusal { Refusal }
 import ./value { Value }
-import ./watch { Watch }
+import ./client_expressions { Condition }
 
 const max_breakpoints = 1000
 
 // A line that has none for its condition stops every thread that reaches it.
-pub type Breakpoints { conditions: Map<Int, Watch?> = Map() }
+pub type Breakpoints { conditions: Map<Int, Condition?> = Map() }
 
 // A condition that can't be evaluated stops the thread too, or the mistake would go unseen.
 pub type Verdict = no_breakpoint | false_condition | stop | broken_condition(message: Text)
@@ -44,7 +44,7 @@ pub fn Breakpoints.set(edit self, script: Script, line: Int, condition: Text?) f
   }
 
   @conditions[line] =
-    condition.map(source => Watch.new(source, function.local_names(line), script.globals))
+    condition.map(source => Condition.new(source, function.local_names(line), script.globals))
 }
 
 // Returns whether the line had a breakpoint.
@@ -59,7 +59,7 @@ pub fn Breakpoints.verdict(self, line: Int, locals: [Value], globals: Globals) -
   claim match @conditions.get(line) {
     none => result is :no_breakpoint
     some(none) => result is :stop
-    some(some(watch)) => if watch.value(locals, globals) returns answer
+    some(some(condition)) => if condition.value(locals, globals) returns answer
         and answer is :bool(is_true) {
       if is_true { result is :stop } else { result is :false_condition }
     } else {

@@ -1,6 +1,6 @@
 // Compiles a script: its globals, its functions and their statements.
 import ./code { Function, Functions, Instruction, Local, call_mistake }
-import ./evaluation { evaluate }
+import ./evaluation { run_without_calls }
 import ./expressions { Emitter }
 import ./globals { Globals }
 import ./tokens { CompileError, Tokens }
@@ -70,13 +70,13 @@ fn Compiler.global(edit self) {
   @tokens().expect_symbol("=")
 
   // Working on other globals, which may be large, could make a short script slow to load.
-  expression = @emitter.pure_expression()
+  expression = @emitter.expression_without_calls()
   if expression.any(operation => operation is :load(_)) {
     fail CompileError { line, message: "a global's first value can't use a variable" }
   }
 
   @emitter.scope[name] = :global(@script.globals.names.size)
-  @script.globals.declare(name, evaluate(expression, [], [])) catch ScriptError(e) {
+  @script.globals.declare(name, run_without_calls(expression, [], [])) catch ScriptError(e) {
     fail CompileError { line, message: e.message }
   }
 }

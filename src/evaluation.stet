@@ -54,7 +54,7 @@ pub fn Operands.apply(edit self, operation: Operation, locals: [Value], globals:
   0
 }
 
-pub fn evaluate(expression: [Operation], locals: [Value], globals: [Value]) -> Value
+pub fn run_without_calls(expression: [Operation], locals: [Value], globals: [Value]) -> Value
     fails ScriptError {
   var operands = Operands {}, at = 0
   while at < expression.size { at += 1 + operands.apply(expression[at], locals, globals) }

@@ -1,5 +1,5 @@
 // Compiles expressions.
-import ./code { Instruction, Operation, Scope, Variable }
+import ./code { Functions, Instruction, Operation, Scope, Variable, call_mistake }
 import ./operators { Binary, Unary }
 import ./tokens { CompileError, Tokens }
 import ./value { Value, text_of }
@@ -15,7 +15,7 @@ pub fn Emitter.expression(edit self) {
 
 // Compiles the next expression by itself. It can't call a script's function, which might change a
 // global or never return.
-pub fn Emitter.pure_expression(edit self) -> List<Operation> {
+pub fn Emitter.expression_without_calls(edit self) -> List<Operation> {
   start = @code.size
   @expression()
   @code.split_off(start).map(instruction => {
@@ -171,18 +171,23 @@ fn Emitter.record(edit self) {
 }
 
 // Compiles a text that holds one expression and nothing else, such as a breakpoint's condition.
-pub fn compile_pure(source: Str, take scope: Scope) -> List<Operation> fails CompileError {
+pub fn compile_without_calls(source: Str, take scope: Scope) -> List<Operation> fails CompileError {
   var emitter = Emitter { tokens: Tokens.new(source), scope }
-  operations = emitter.pure_expression()
+  operations = emitter.expression_without_calls()
   emitter.expect_end()
   operations
 }
 
-// The same for an expression that may call functions. The caller has to check that they exist.
-pub fn compile_with_calls(source: Str, take scope: Scope) -> List<Instruction> fails CompileError {
+// The same for an expression that may call these functions.
+pub fn compile_with_calls(source: Str, take scope: Scope, functions: Functions) -> List<Instruction>
+    fails CompileError {
   var emitter = Emitter { tokens: Tokens.new(source), scope }
   emitter.expression()
   emitter.expect_end()
+  for instruction in emitter.code {
+    if call_mistake(instruction, functions) is some(message) { fail emitter.tokens.error(message) }
+  }
+
   take emitter.code
 }
 

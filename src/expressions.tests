@@ -1,10 +1,10 @@
-import ./evaluation { evaluate }
+import ./evaluation { run_without_calls }
 import ./value { ScriptError }
 
 // Evaluates `source` where the local n is 7 and the global g is 10.
 fn shown(source: Str) -> Text {
   scope: Scope = Map.of_pairs([("n", Variable.local(0)), ("g", Variable.global(0))])
-  evaluate(compile_pure(source, scope), [:int(7)], [:int(10)]).preview()
+  run_without_calls(compile_without_calls(source, scope), [:int(7)], [:int(10)]).preview()
 }
 
 test "operators bind in the usual order" {

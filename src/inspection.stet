@@ -3,11 +3,10 @@ import json { Json }
 import ./call_stack { CallStack, Frame }
 import ./debugger { Debugger }
 import ./handles { Handle, Handles, Origin, Target }
-import ./query { evaluate_query }
 import ./refusal { Refusal }
 import ./thread { ThreadId }
 import ./value { Key, Value }
-import ./watch { evaluate_once }
+import ./client_expressions { evaluate_with_calls, evaluate_without_calls }
 
 pub data FrameView { frame: Int, function: Text, line: Int, locals: Handle }
 pub data StackView { frames: List<FrameView>, globals: Handle }
@@ -97,7 +96,7 @@ pub fn evaluate_in_frame(
 
   frame = frame_of(debugger, id, number)
   names = frame.function.local_names(frame.line)
-  answer = evaluate_query(source, names, frame.locals, debugger.script)
+  answer = evaluate_with_calls(source, names, frame.locals, debugger.script)
   var view = view_of_answer(source, answer.value)
   if view.count is none { return view }
   view.handle = if answer.has_call {
@@ -112,7 +111,7 @@ pub fn evaluate_in_frame(
 
 // This works while every thread is running. It gives no handle, as no thread would release it.
 pub fn evaluate_globally(debugger: Debugger, source: Str) -> ValueView fails Refusal {
-  view_of_answer(source, evaluate_query(source, [], [], debugger.script).value)
+  view_of_answer(source, evaluate_with_calls(source, [], [], debugger.script).value)
 }
 
 // A text has no handle, so this is the only way to see all of one.
@@ -145,7 +144,7 @@ fn parts_of(debugger: Debugger, handles: Handles, handle: Handle) -> List<(Key, 
       names = frame.function.local_names(frame.line)
 
       // It worked when the handle was granted, so only a change to a global can make it fail now.
-      whole = evaluate_once(source, names, frame.locals, debugger.script.globals) catch _ {
+      whole = evaluate_without_calls(source, names, frame.locals, debugger.script.globals) catch _ {
         fail gone()
       }
 

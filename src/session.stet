@@ -7,7 +7,7 @@ import ./inspection { evaluate_globally, evaluate_in_frame, expand, list_stack }
 import ./protocol { Call, CallId, Message }
 import ./refusal { Refusal }
 import ./thread { ThreadId }
-import ./watch { evaluate_once }
+import ./client_expressions { evaluate_without_calls }
 
 pub type Session {
   debugger: Debugger = Debugger.new(),
@@ -170,7 +170,8 @@ fn Session.perform(edit self, id: CallId, call: Call) -> RawJson? fails Refusal 
       json.object().bool("cleared", @debugger.clear_breakpoint(clear.line)).finish_raw()
     }
     :start(start) => {
-      arguments = start.args.map(source => evaluate_once(source, [], [], @debugger.script.globals))
+      arguments =
+        start.args.map(source => evaluate_without_calls(source, [], [], @debugger.script.globals))
       json.encode_raw(@debugger.start(start.function, arguments))
     }
     :run(run) => {

@@ -1,45 +1,17 @@
-// The expression of an `evaluate`. Unlike a watch, it may call the script's functions.
+// Runs the expression of an `evaluate`, whose calls each run alone and leave nothing behind.
 import ./call_stack { CallStack }
-import ./code { Instruction, call_mistake }
+import ./code { Instruction }
 import ./compiler { Script }
 import ./evaluation { Operands }
-import ./expressions { compile_with_calls }
 import ./refusal { Refusal }
-import ./value { ScriptError, Value }
-import ./watch { scope_of }
+import ./value { Value }
 import ./work { Meter }
 
-// For all of a query's calls together. A function may never return, and everything else waits.
+// For all of an expression's calls together. A function may never return, and everything else
+// waits.
 const max_work = 10_000_000
 
-// A call counts even if it was skipped, since it might not be another time.
-pub data Answer { value: Value, has_call: Bool }
-
-pub fn evaluate_query(source: Str, local_names: [Text], locals: [Value], script: Script) -> Answer
-    fails Refusal {
-  code = compile_query(source, local_names, script)
-  value = run_query(code, locals, script) catch ScriptError(e) {
-    fail Refusal { code: :evaluation_error, message: e.message }
-  }
-
-  Answer { value, has_call: code.any(instruction => instruction is :call(_, _)) }
-}
-
-fn compile_query(source: Str, local_names: [Text], script: Script) -> List<Instruction> {
-  code = compile_with_calls(source, scope_of(local_names, script.globals)) catch e {
-    fail Refusal { code: :compile_error, message: e.message }
-  }
-
-  for instruction in code {
-    if call_mistake(instruction, script.functions) is some(message) {
-      fail Refusal { code: :compile_error, message }
-    }
-  }
-
-  code
-}
-
-fn run_query(code: [Instruction], locals: [Value], script: Script) -> Value {
+pub fn run_with_calls(code: [Instruction], locals: [Value], script: Script) -> Value {
   // Whatever the functions do, there's an answer.
   claim terminates
 
