@@ -1,8 +1,10 @@
-// The numbers by which a client asks for the inside of a scope or a value. A handle says how to
-// find its value and doesn't hold it, so it costs little however large that value is. Only one for
-// an expression with a call in it has a snapshot of its value.
+// The numbers by which a client asks for the inside of a scope or a value.
+//
+// Every handle has a target, which says where its value came from. A handle shows its kept value if
+// it has one, and otherwise whatever is at its target now, which costs little however large that
+// is.
 import ./refusal { Refusal }
-import ./snapshots { Snapshots }
+import ./kept_values { KeptValues }
 import ./thread { ThreadId }
 import ./value { Key, Value }
 
@@ -15,7 +17,6 @@ pub type Origin =
   | locals(frame: Int)
   | globals
   | expression(frame: Int, source: Text)
-  | expression_with_call(frame: Int, source: Text)
   | part(parent: Handle, key: Key)
 
 pub data Target { thread: ThreadId, origin: Origin }
@@ -24,22 +25,22 @@ pub data Target { thread: ThreadId, origin: Origin }
 pub type Handles {
   pub readonly targets: Map<Handle, Target> = Map(),
   by_target: Map<Target, Handle> = Map(),
-  snapshots: Map<ThreadId, Snapshots> = Map(),
+  kept_values: Map<ThreadId, KeptValues> = Map(),
   pub readonly next: Handle = 1,
 }
   claim every handle, _ in @targets { handle < @next }
   claim every target, handle in @by_target { @targets.get(handle) == target }
 
-  // A snapshot goes when its handle does.
+  // A kept value goes when its handle does.
   claim every id: ThreadId, handle: Handle {
-    if @snapshot(id, handle) is not none { @targets.get(handle)?.thread == id }
+    if @kept_value(id, handle) is not none { @targets.get(handle)?.thread == id }
   }
 
   // Until then, only another value that comes with that handle replaces it.
-  claim every method except [grant_with_snapshot] {
+  claim every method except [grant_and_keep] {
     every id: ThreadId, handle: Handle {
       if @targets.has(handle) {
-        identical(@snapshot(id, handle), (old self).snapshot(id, handle))
+        identical(@kept_value(id, handle), (old self).kept_value(id, handle))
       }
     }
   }
@@ -78,31 +79,31 @@ pub fn Handles.grant(edit self, target: Target) -> Handle fails Refusal {
 }
 
 // Grants a handle that shows this value, until it's granted with another.
-pub fn Handles.grant_with_snapshot(edit self, target: Target, take shown: Value) -> Handle
+pub fn Handles.grant_and_keep(edit self, target: Target, take shown: Value) -> Handle
     fails Refusal {
   claim if succeeds { @targets.get(result) == target }
   claim @only_adds_to(old self, target.thread)
   claim if fails { identical(self, old self) }
   claim every id: ThreadId, handle: Handle {
     if succeeds and id == target.thread and handle == result {
-      identical(@snapshot(id, handle), some(shown))
+      identical(@kept_value(id, handle), some(shown))
     } else {
-      identical(@snapshot(id, handle), (old self).snapshot(id, handle))
+      identical(@kept_value(id, handle), (old self).kept_value(id, handle))
     }
   }
 
   // This comes first, so that a refusal leaves no new handle behind.
-  empty = Snapshots.new()
-  kept = @snapshots.get(target.thread) else empty
-  kept.require_room(@by_target.get(target) else @next, shown)
+  empty = KeptValues.new()
+  kept = @kept_values.get(target.thread) else empty
+  kept.require_room(@by_target.get(target), shown)
 
   handle = @grant(target)
-  @snapshots.get_or_insert(target.thread, empty).set(handle, shown)
+  @kept_values.get_or_insert(target.thread, empty).set(handle, shown)
   handle
 }
 
-pub fn Handles.snapshot(self, id: ThreadId, handle: Handle) -> Value? {
-  (try @snapshots.get(id)).values.get(handle)
+pub fn Handles.kept_value(self, id: ThreadId, handle: Handle) -> Value? {
+  (try @kept_values.get(id)).values.get(handle)
 }
 
 pub fn Handles.target(self, handle: Handle) -> Target fails Refusal {
@@ -117,11 +118,11 @@ pub fn Handles.target(self, handle: Handle) -> Target fails Refusal {
 pub fn Handles.release(edit self, ids: [ThreadId]) {
   @targets.retain((_, target) => not ids.has(target.thread))
   @by_target.retain((target, _) => not ids.has(target.thread))
-  @snapshots.retain((id, _) => not ids.has(id))
+  @kept_values.retain((id, _) => not ids.has(id))
 }
 
 pub fn Handles.release_all(edit self) {
   @targets.clear()
   @by_target.clear()
-  @snapshots.clear()
+  @kept_values.clear()
 }

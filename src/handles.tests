@@ -1,7 +1,7 @@
 fn frame_of(id: ThreadId, frame: Int) -> Target { Target { thread: id, origin: :locals(frame) } }
 
 fn call_of(id: ThreadId, frame: Int) -> Target {
-  Target { thread: id, origin: :expression_with_call(frame, "f()") }
+  Target { thread: id, origin: :expression(frame, "f()") }
 }
 
 test "a target keeps its handle until its thread's are released, and then gets a new one" {
@@ -23,18 +23,15 @@ test "at the limit, only new targets are refused" {
   expect handles.grant(frame_of(2, 0)) == 50_001
 }
 
-test "a snapshot that's refused for want of a handle takes up no room" {
+test "a kept value that's refused for want of a handle takes up no room" {
   var handles = Handles.new()
   largest = value.list_of([value.text_of("x".repeat(19_998))])
   for frame in 0..50_000 { _ = handles.grant(frame_of(2, frame)) }
-  expect handles.grant_with_snapshot(call_of(1, 10), largest) fails Refusal {
-    code: :over_limit,
-    ..,
-  }
+  expect handles.grant_and_keep(call_of(1, 10), largest) fails Refusal { code: :over_limit, .. }
 
   handles.release([2])
-  for frame in 0..10 { _ = handles.grant_with_snapshot(call_of(1, frame), largest) }
-  expect handles.grant_with_snapshot(call_of(1, 10), value.list_of([])) fails Refusal {
+  for frame in 0..10 { _ = handles.grant_and_keep(call_of(1, frame), largest) }
+  expect handles.grant_and_keep(call_of(1, 10), value.list_of([])) fails Refusal {
     code: :over_limit,
     ..,
   }

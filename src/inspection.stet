@@ -72,7 +72,7 @@ pub fn expand(
     invariant handles.only_adds_to(old handles, id)
 
     (key, part) = parts[index]
-    var view = view_of(key.label(), part)
+    var view = view_of(key.label(), part, part.preview())
     if view.count is not none {
       view.handle = handles.grant(Target { thread: id, origin: :part(handle, key) })
     }
@@ -99,11 +99,11 @@ pub fn evaluate_in_frame(
   answer = evaluate_with_calls(source, names, frame.locals, debugger.script)
   var view = view_of_answer(source, answer.value)
   if view.count is none { return view }
+  target = Target { thread: id, origin: :expression(number, source) }
   view.handle = if answer.has_call {
-    target = Target { thread: id, origin: :expression_with_call(number, source) }
-    handles.grant_with_snapshot(target, answer.value)
+    handles.grant_and_keep(target, answer.value)
   } else {
-    handles.grant(Target { thread: id, origin: :expression(number, source) })
+    handles.grant(target)
   }
 
   view
@@ -116,18 +116,11 @@ pub fn evaluate_globally(debugger: Debugger, source: Str) -> ValueView fails Ref
 
 // A text has no handle, so this is the only way to see all of one.
 fn view_of_answer(source: Str, shown: Value) -> ValueView {
-  var view = view_of(source, shown)
-  if shown is :text(_) { view.value = shown.written() }
-  view
+  view_of(source, shown, if shown is :text(_) { shown.written() } else { shown.preview() })
 }
 
-fn view_of(name: Str, shown: Value) -> ValueView {
-  ValueView {
-    name,
-    type_name: shown.type_name(),
-    value: shown.preview(),
-    count: shown.part_count(),
-  }
+fn view_of(name: Str, shown: Value, take written: Text) -> ValueView {
+  ValueView { name, type_name: shown.type_name(), value: written, count: shown.part_count() }
 }
 
 // Finds what a handle stands for now. Other threads may have changed a global since it was granted.
@@ -140,24 +133,26 @@ fn parts_of(debugger: Debugger, handles: Handles, handle: Handle) -> List<(Key, 
       named(frame.function.local_names(frame.line), frame.locals)
     }
     :expression(number, source) => {
-      frame = frame_of(debugger, target.thread, number)
-      names = frame.function.local_names(frame.line)
-
-      // It worked when the handle was granted, so only a change to a global can make it fail now.
-      whole = evaluate_without_calls(source, names, frame.locals, debugger.script.globals) catch _ {
-        fail gone()
-      }
-
+      whole = handles.kept_value(target.thread, handle)
+        else evaluate_again(debugger, target.thread, number, source)
       whole.parts() else fail gone()
     }
-    :expression_with_call(_, _) => handles.snapshot(target.thread, handle)?.parts()
-      else panic("this handle came with a list or a record")
     :part(parent, key) => {
       // allow(may-not-terminate): a handle has only as many ancestors as a value has levels
       siblings = parts_of(debugger, handles, parent)
       (_, whole) = siblings.first_where(((other, _)) => other == key) else fail gone()
       whole.parts() else fail gone()
     }
+  }
+}
+
+fn evaluate_again(debugger: Debugger, id: ThreadId, number: Int, source: Str) -> Value {
+  frame = frame_of(debugger, id, number)
+  names = frame.function.local_names(frame.line)
+
+  // It worked when its handle was granted, so only a change to a global can make it fail now.
+  evaluate_without_calls(source, names, frame.locals, debugger.script.globals) catch _ {
+    fail gone()
   }
 }
 
