@@ -69,6 +69,18 @@ pub fn CallStack.advance(
   functions: Functions,
   edit globals: Globals,
   edit printed: List<Text>,
+) -> Progress fails ScriptError {
+  // Threads share the metered code, since a second copy of it made them slower.
+  var meter = Meter { is_on: false }
+  @advance_metered(functions, edit globals, edit printed, edit meter)
+}
+
+// Does the same, and adds the work that it took to the meter, if that's on.
+pub fn CallStack.advance_metered(
+  edit self,
+  functions: Functions,
+  edit globals: Globals,
+  edit printed: List<Text>,
   edit meter: Meter,
 ) -> Progress fails ScriptError {
   claim terminates

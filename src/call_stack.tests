@@ -1,5 +1,4 @@
 import ./compiler { compile }
-import ./work { Meter }
 
 // Runs a script's main. Each place where it could stop is listed as its line, after a dot for each
 // caller, and with a ^ if a call has just returned there.
@@ -7,14 +6,9 @@ data Trace { places: List<Text> = [], printed: List<Text> = [], ending: Text = "
 
 fn trace_of(source: Str) -> Trace {
   var script = compile(source), trace = Trace {}
-  var stack = CallStack.new(script.functions["main"], []), meter = Meter { is_on: false }
+  var stack = CallStack.new(script.functions["main"], [])
   while trace.ending.is_empty() {
-    progress = stack.advance(
-      script.functions,
-      edit script.globals,
-      edit trace.printed,
-      edit meter,
-    ) catch e {
+    progress = stack.advance(script.functions, edit script.globals, edit trace.printed) catch e {
       trace.ending = "line {stack.top().line}: {e.message}"
       break
     }
@@ -104,15 +98,11 @@ test "a statement that fails halfway leaves its thread within the limit on size"
   var script =
     compile("let g = \"{"x".repeat(9000)}\"\nfn main() \{\nprint [{"g + g, ".repeat(240)}1 / 0]\n}")
   var stack = CallStack.new(script.functions["main"], [])
-  var meter = Meter { is_on: false }
   var printed = List<Text>()
-  _ = stack.advance(script.functions, edit script.globals, edit printed, edit meter)
-  expect stack.advance(
-    script.functions,
-    edit script.globals,
-    edit printed,
-    edit meter,
-  ) fails ScriptError { message: "division by zero" }
+  _ = stack.advance(script.functions, edit script.globals, edit printed)
+  expect stack.advance(script.functions, edit script.globals, edit printed) fails ScriptError {
+    message: "division by zero",
+  }
 
   expect stack.top().total_size() <= 200_000
 }

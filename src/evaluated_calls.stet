@@ -38,7 +38,7 @@ fn run_alone(script: Script, name: Str, take arguments: List<Value>, edit meter:
 
   // It gives up only at the limit, and begins no turn after that.
   claim if fails Refusal(_) { meter.work >= 10_000_000 }
-  claim before CallStack.advance(_, _, _, _, so_far) { so_far.work < 10_000_000 }
+  claim before CallStack.advance_metered(_, _, _, _, so_far) { so_far.work < 10_000_000 }
 
   var stack = CallStack.new(script.functions[name], arguments), globals = copy script.globals
   meter.work += globals.values.size  // For the copy.
@@ -46,7 +46,7 @@ fn run_alone(script: Script, name: Str, take arguments: List<Value>, edit meter:
     decreases max_work - meter.work
 
     var printed = List<Text>()
-    progress = stack.advance(script.functions, edit globals, edit printed, edit meter)
+    progress = stack.advance_metered(script.functions, edit globals, edit printed, edit meter)
     if progress is :finished(returned) { return returned }
   }
 

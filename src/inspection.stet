@@ -62,8 +62,9 @@ pub fn expand(
     none => fails and identical(handles, old handles)
   }
 
-  // A client may open thousands of handles, and a script's function may be slow.
-  claim never uses CallStack.advance
+  // A client may open thousands of handles, and a script's function may be slow. All of a script's
+  // code runs through this one method.
+  claim never uses CallStack.advance_metered
 
   id = handles.target(handle).thread
   parts = parts_of(debugger, handles, handle)

@@ -9,7 +9,6 @@ import ./protocol { CallId }
 import ./refusal { Refusal }
 import ./stepping { Step }
 import ./value { Value }
-import ./work { Meter }
 
 pub type ThreadId = Int
 
@@ -159,8 +158,7 @@ pub fn Thread.advance(
   :running(run) = copy @state else panic("only a running thread takes a turn")
 
   @needs_second_check = false
-  var meter = Meter { is_on: false }
-  progress = @stack.advance(functions, edit globals, edit printed, edit meter) catch e {
+  progress = @stack.advance(functions, edit globals, edit printed) catch e {
     @state = :stopped(:error, e.message)
     return
   }

@@ -11,7 +11,7 @@ const work_per_field = 4
 const bytes_per_work = 32
 const locals_per_work = 4
 
-// A thread may run forever, so its meter is off.
+// A thread may run forever, so `CallStack.advance` runs it with a meter that's off.
 pub data Meter { is_on: Bool, work: Int = 0 }
 
 // Counts an instruction that's about to run.

@@ -9,7 +9,7 @@ fn work_of_body(body: Str) -> Int {
   var stack = CallStack.new(script.functions["main"], [])
   var printed = List<Text>()
   var meter = Meter { is_on: true }
-  while stack.advance(script.functions, edit script.globals, edit printed, edit meter)
+  while stack.advance_metered(script.functions, edit script.globals, edit printed, edit meter)
     is :arrived(_) {}
   meter.work
 }
