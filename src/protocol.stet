@@ -19,7 +19,7 @@ pub type Call =
   | set_breakpoint(SetBreakpoint)
   | clear_breakpoint(ClearBreakpoint)
   | start(Start)
-  | run(Run)
+  | run(RunOne)
   | run_all(RunAll)
   | pause(OfThread)
   | pause_all
@@ -42,7 +42,7 @@ pub type Expression = Text where it.size <= max_expression_size
 pub data Load { source: Text }
 pub data SetBreakpoint { line: Int, condition: Expression? = none }
 pub data ClearBreakpoint { line: Int }
-pub data Run { thread: ThreadId, step: Step? = none }
+pub data RunOne { thread: ThreadId, step: Step? = none }
 pub data OfThread { thread: ThreadId }
 
 // Without a list, it's for every stopped thread that hasn't failed. `thread` takes the step.

@@ -166,24 +166,24 @@ pub fn Thread.advance(
   match progress {
     :finished(returned) => @state = :finished(returned)
     :arrived(arrival) => {
-      // A return into the middle of a statement doesn't hit its breakpoint again.
-      verdict = if arrival is :statement { @verdict(breakpoints, globals) } else { :no_breakpoint }
-      @needs_second_check = verdict is :false_condition
+      // A return into the middle of a statement gets no verdict, even if its line has a breakpoint.
+      verdict: Verdict? = if arrival is :statement { @verdict(breakpoints, globals) } else { none }
+      @needs_second_check = verdict is some(:false_condition)
       @state = state_on_arrival(run, @stack, arrival, verdict)
     }
   }
 }
 
-fn state_on_arrival(run: Run, stack: CallStack, arrival: Arrival, verdict: Verdict) -> State {
+fn state_on_arrival(run: Run, stack: CallStack, arrival: Arrival, verdict: Verdict?) -> State {
   // A step over does stop, at the next statement that isn't inside a call.
   claim if run.step == :over and arrival is :statement and stack.depth() <= run.start_depth {
     result is :stopped(_, _)
   }
 
   // Whatever step is under way, a breakpoint stops the thread just when its condition says so.
-  claim (result is :stopped(:breakpoint, _)) == verdict.stops()
+  claim (result is :stopped(:breakpoint, _)) == (verdict is some(given) and given.stops())
 
-  if stop_for(verdict) is some(stopped) { return stopped }
+  if verdict is some(given) and stop_for(given) is some(stopped) { return stopped }
   if run.step is some(step) and step.ends_at(run.start_depth, stack.depth(), arrival) {
     return :stopped(:step, none)
   }
