@@ -165,25 +165,29 @@ pub fn Thread.advance(
 
   match progress {
     :finished(returned) => @state = :finished(returned)
-    :arrived(arrival) => {
-      // A return into the middle of a statement gets no verdict, even if its line has a breakpoint.
-      verdict: Verdict? = if arrival is :statement { @verdict(breakpoints, globals) } else { none }
-      @needs_second_check = verdict is some(:false_condition)
-      @state = state_on_arrival(run, @stack, arrival, verdict)
+    :arrived(:statement) => {
+      verdict = @verdict(breakpoints, globals)
+      @needs_second_check = verdict is :false_condition
+      @state = state_at_statement(run, @stack, verdict)
     }
+
+    // A return into the middle of a statement doesn't check its breakpoint again.
+    :arrived(:back_in_caller) => @state = state_by_step(run, @stack, :back_in_caller)
   }
 }
 
-fn state_on_arrival(run: Run, stack: CallStack, arrival: Arrival, verdict: Verdict?) -> State {
+fn state_at_statement(run: Run, stack: CallStack, verdict: Verdict) -> State {
   // A step over does stop, at the next statement that isn't inside a call.
-  claim if run.step == :over and arrival is :statement and stack.depth() <= run.start_depth {
-    result is :stopped(_, _)
-  }
+  claim if run.step == :over and stack.depth() <= run.start_depth { result is :stopped(_, _) }
 
   // Whatever step is under way, a breakpoint stops the thread just when its condition says so.
-  claim (result is :stopped(:breakpoint, _)) == (verdict is some(given) and given.stops())
+  claim (result is :stopped(:breakpoint, _)) == verdict.stops()
 
-  if verdict is some(given) and stop_for(given) is some(stopped) { return stopped }
+  stop_for(verdict) else state_by_step(run, stack, :statement)
+}
+
+// Stops the thread if its step ends here, and otherwise leaves it running.
+fn state_by_step(run: Run, stack: CallStack, arrival: Arrival) -> State {
   if run.step is some(step) and step.ends_at(run.start_depth, stack.depth(), arrival) {
     return :stopped(:step, none)
   }
