@@ -35,7 +35,6 @@ down, drops the open calls unanswered.
   be silent forever.
 - While the server waits for a client to read, it reads no calls from it. So a client that keeps
   writing and never reads ends up waiting too, for good.
-- A session that would take the process past `STET_MEMORY` is reset with no message.
 - A request that has an unknown field, repeats a name or has half of a surrogate pair is a
   `bad_request`, and the session goes on. If the `id` is repeated, the refusal has the last one.
 - Open calls may share an id. Each still has its own threads and its own reply.
@@ -52,8 +51,6 @@ down, drops the open calls unanswered.
 
 ### Steps and breakpoints
 
-- A session has one order of turns, which its other running threads move on while a `run_all`'s
-  members are stopped. So beside such threads, the same member may be held before it moves each time.
 - If a step ends on a breakpoint whose condition is true, the reason is `breakpoint`. A breakpoint's
   second check may end a step before the thread has moved.
 - A return into the middle of a statement isn't an arrival, so its breakpoint isn't checked then.
@@ -63,8 +60,6 @@ down, drops the open calls unanswered.
 - Thread ids and handles are never used twice in a session, even after a `load`.
 - Asking for the same thing again during one stop gives the same handle. Two expressions are the same
   only if they're in the same frame and spelled the same, spaces and all.
-- A session's threads share its 50,000 handles. If one thread has them all, `stack` is refused for the
-  others until it resumes or is killed.
 - The handle of an evaluated expression with no call shows its current value. While another thread's
   change makes it fail, or give something with no parts, the handle is refused with `value_gone`.
 - An expression has a call in it even if `and` or `or` skips that call. `len` and `str` don't count.

@@ -1,31 +1,47 @@
 # Script Debugging Sessions
 
-A debugging server for a tiny script language, to build an editor's debugging panel against. Over one
-TCP connection you load a script, set conditional breakpoints and run several threads. A `run` call
-stays open until its thread stops, and your other calls are answered meanwhile. `run_all` resumes
-several threads at once, and stops them together.
+This is a debugging server for a tiny script language. It gives an editor's authors something real to
+build their debugging panel against. Over one TCP connection you load a script, set conditional
+breakpoints, and run several threads, singly or together. A call that runs a thread stays open until
+that thread stops. Meanwhile you can pause threads, list their stacks and look inside their variables.
+
+There's no sign-in, so listen only where you trust the callers.
+
+## Try it
+
+Build the server, and start it. It runs until you press Ctrl-C.
 
     stet build
     tmp/main --listen 127.0.0.1:4711
 
-Each connection is a session of its own, which ends when you close either side of it. There's no
-sign-in, so listen only where you trust the callers. A session that fills every limit below can take
-about 1.8 GB. Set `STET_MEMORY=2G`, say, to end a session before the process passes that. Sessions
-share one core, and every call waits for the statements that are under way. One that copies the
-largest lists hundreds of times can take most of a second. Calls and threads also wait for an
-`evaluate`, which takes about 0.1 to 0.3 seconds to give up on a function that never returns.
+In a second terminal, connect with `nc 127.0.0.1 4711`. If you don't have `nc`, this does the same:
 
-## A session
+    bash -c 'exec 3<>/dev/tcp/127.0.0.1/4711; cat <&3 & cat >&3; kill $!'
 
-Each message is one JSON object on a line. Below, `>` marks what you send, and `<` what comes back.
-Call 4 stays open until the pause.
+The session below debugs this script.
 
-    > {"id":1,"call":"load","source":"fn count(step) {\n  let seen = {sum: 0, steps: [step]}\n  while true {\n    seen.sum = seen.sum + step\n  }\n}"}
-    < {"id":1,"result":{"functions":["count"],"lines":[2,3,4,6]}}
+    fn count(step) {
+      let seen = {sum: 0, steps: [step]}
+      while true {
+        seen.sum = seen.sum + step
+      }
+    }
+    fn spin() {
+      while true {
+      }
+    }
+
+It leaves one thread running in `spin`, while it stops another at a breakpoint in `count`, looks at its
+variables and steps it. Send the lines that are marked `>` one at a time, without the mark, and you'll
+get those that are marked `<`. Call 4 gets no reply until call 11 pauses its thread. Don't send a blank
+line, since that ends the session.
+
+    > {"id":1,"call":"load","source":"fn count(step) {\n  let seen = {sum: 0, steps: [step]}\n  while true {\n    seen.sum = seen.sum + step\n  }\n}\nfn spin() {\n  while true {\n  }\n}"}
+    < {"id":1,"result":{"functions":["count","spin"],"lines":[2,3,4,6,8,10]}}
     > {"id":2,"call":"set_breakpoint","line":4,"condition":"seen.sum == 15"}
     < {"id":2,"result":{"line":4}}
-    > {"id":3,"call":"start","function":"count","args":["2"]}
-    < {"id":3,"result":{"thread":1,"state":"stopped","reason":"entry","function":"count","line":1}}
+    > {"id":3,"call":"start","function":"spin"}
+    < {"id":3,"result":{"thread":1,"state":"stopped","reason":"entry","function":"spin","line":7}}
     > {"id":4,"call":"run","thread":1}
     > {"id":5,"call":"start","function":"count","args":["5"]}
     < {"id":5,"result":{"thread":2,"state":"stopped","reason":"entry","function":"count","line":1}}
@@ -40,19 +56,24 @@ Call 4 stays open until the pause.
     > {"id":10,"call":"variables","handle":3}
     < {"id":10,"error":{"code":"stale_handle","message":"this handle's thread has resumed or ended"}}
     > {"id":11,"call":"pause","thread":1}
-    < {"id":4,"result":{"thread":1,"state":"stopped","reason":"pause","function":"count","line":3}}
-    < {"id":11,"result":{"thread":1,"state":"stopped","reason":"pause","function":"count","line":3}}
-
-That pause may find the thread on line 3 or on line 4.
+    < {"id":4,"result":{"thread":1,"state":"stopped","reason":"pause","function":"spin","line":8}}
+    < {"id":11,"result":{"thread":1,"state":"stopped","reason":"pause","function":"spin","line":8}}
 
 ## The protocol
 
+Each connection is a session of its own, which ends when you close either side of it. Each message is
+one JSON object on a line.
+
 A request has an integer `id` of your choosing, a `call`, and that call's fields. Its one reply has
-the same `id`, and a `result` or an `error`. A line that isn't a JSON object with an integer `id` gets
-an error whose `id` is null, and closes the connection. The only other messages are
+the same `id`, and a `result` or an `error`. The only other messages are
 `{"event":"output","thread":1,"text":"…"}`, for each `print`, and
-`{"event":"finished","thread":1,"value":"2"}`, for each member of a `run_all` that finishes. A `?`
-marks an optional field.
+`{"event":"finished","thread":1,"value":"2"}`, for each member of a `run_all` that finishes.
+
+A line that isn't a JSON object with an integer `id` gets an error whose `id` is null. It ends the
+session, with all its threads and breakpoints. That includes a blank line, and one that isn't UTF-8,
+such as a `load` of a file in another encoding.
+
+These are the calls. A `?` marks an optional field.
 
 | Call | Fields | What it does | Result |
 |-|-|-|-|
@@ -70,13 +91,6 @@ marks an optional field.
 | `stack` | `thread` | Lists a stopped thread's calls, with the innermost as frame 0 | `frames`, each with a `locals` handle, and a `globals` handle |
 | `variables` | `handle`, `start`?, `count`? | Lists `count` of a handle's parts (100 unless you say), skipping `start` | `variables`, and their `total` |
 | `evaluate` | `expression`, `thread`?, `frame`? | Evaluates in a stopped thread's frame (0 unless you say). With no `thread` it sees only globals, works at any time and gives no handle | A variable |
-
-**Replies wait behind output.** Replies and events share the connection, in order. If threads print
-faster than you read, the server makes that session wait, and never disconnects you for it. But a reply,
-even to a `pause`, comes after all the output that's already on its way. That's typically about 500 KB,
-or 6,000 to 8,000 short lines, which takes over a minute at 100 lines a second. It can be several
-megabytes if the lines are long, or if your system has enlarged its receive buffer. So read ahead of what
-you draw: take messages off the connection as fast as they come, and queue or drop the output yourself.
 
 **A status** has the `thread` and its `state`: `running`, `stopped`, `finished` (with the returned
 `value`) or `killed`. A stopped one has a `function`, a `line` and a `reason`: `entry`, `step`,
@@ -103,6 +117,9 @@ every stopped thread that hasn't failed. Several `run` and `run_all` calls may b
   inside a call. A held thread is an ordinary stopped thread.
 - Any other member that finishes or is killed leaves the rest running. There's no `cause` if they all
   end that way, or if `load` kills them or `pause_all` stops them.
+- A session has one order of turns, which its other running threads move on while the members are
+  stopped. So beside such threads, the same member may be held before it moves each time, and its step
+  may never be taken.
 - The result lists every member in order of id, including those that ended.
 - All the members' handles go stale, even those of one that's held before it moves.
 - It's a `bad_request` if there would be no members, an id is repeated, only one of `thread` and
@@ -114,11 +131,15 @@ When an `evaluate` gives a text, though, its `value` is whole, and quoted in the
 record also has a `count` of its parts, and a `handle`. A handle works until its thread resumes or ends.
 One that leads into a global shows its current value, which other threads may change.
 
-The exception is an expression with a call of a script's function in it. Its handle, and those inside
-it, show the value that last came with that handle, so opening them repeats no call. Evaluating it again
-in the same frame makes the calls again, and a list or a record comes with the same handle. One thread's
-handles may show such values of size 200,000 in all, until it resumes. An `evaluate` that would pass
-that is refused with `over_limit`, and changes no handle.
+A session's threads share its 50,000 handles, and one thread can use them all up. Until that thread
+resumes or is killed, a call that needs a new handle is refused with `over_limit`, even a `stack` for
+another thread.
+
+**A kept value** is what a handle shows, in place of a current value, if its expression has a call of a
+script's function in it. It's the value that last came with that handle, so opening it or the handles
+inside it repeats no call. Evaluating the expression again in the same frame makes the calls again, and a
+list or a record comes with the same handle. One thread's kept values may have size 200,000 in all, until
+it resumes. An `evaluate` that would pass that is refused with `over_limit`, and changes no handle.
 
 **Expressions** that you send can't assign, and only an `evaluate`'s can call the script's functions.
 If a condition fails or isn't a bool, the thread stops with the reason `breakpoint` and a `message`,
@@ -128,12 +149,16 @@ and can be run again.
 those arguments and run alone. But it isn't a thread: it has no id, and passes breakpoints.
 
 - Each call has its own copy of the globals, so nothing else sees what it assigns, not even the rest of
-  the expression. What it prints is dropped.
+  the expression. So if `next_id` counts in a global, `[next_id(), next_id()]` gives `[1, 1]`, though a
+  function that returns that same expression gives `[1, 2]`.
+- What it prints is dropped.
 - An unknown function, or the wrong number of arguments, is a `compile_error`, even in a part that
   would be skipped. A failure is an `evaluation_error`, with the message that a thread would stop with.
 - Each call has a thread's limits on depth and size to itself, so it works in a thread that has passed
-  one. An expression whose calls pass the limit on work is refused with `over_limit`. Run such a
-  function in a thread.
+  one.
+- An expression whose calls pass the limit on work is refused with `over_limit`, even if they would soon
+  have ended. An insertion sort of 200 reversed ints is too much, though a thread finishes it in a
+  fraction of a second. Run such a function in a thread.
 
 **An error** has a `message` and a `code`: `bad_request`, `over_limit`, `server_full`,
 `compile_error` (with a `line`, from `load`), `evaluation_error`, `no_statement`, `unknown_function`,
@@ -198,11 +223,32 @@ variable, and copying, comparing or printing a large value counts for more. The 
 | A statement; a name; blocks inside each other | 1,000 tokens; 64 bytes; 32 |
 | A value | size 20,000, nested 32 deep |
 | All of one thread's values; all the globals | size 200,000 each |
-| All that one thread's handles show for expressions with calls | size 200,000 |
+| All of one thread's kept values | size 200,000 |
 | Calls inside each other | 1,000 |
 | All the function calls of one `evaluate` | 10,000,000 units of work |
 | A session's threads; breakpoints; handles | 32; 1,000; 50,000 |
 | Variables in one reply | 1,000 |
+
+## Memory and delays
+
+**A full session takes about 1.8 GB,** if it fills every limit above. Set `STET_MEMORY=2G`, say, to end a
+session before the process passes that. The session that's ended is reset with no message. It's the one
+that asks for more just then, so a small session may be ended while a large one goes on.
+
+**Sessions share one core.** Every call waits for the statements that are under way, and one that copies
+the largest lists hundreds of times can take most of a second. Calls and threads also wait for an
+`evaluate`, which has taken up to 0.6 seconds to give up on a function that never returns.
+
+**A reply may wait for the calls that were sent after it in the same write,** and so do that session's
+threads. A `pause` that was followed by 60 `evaluate`s of an endless function was answered after 10
+seconds.
+
+**Replies wait behind output.** Replies and events share the connection, in order. If threads print
+faster than you read, the server makes that session wait, and never disconnects you for it. But a reply,
+even to a `pause`, comes after all the output that's already on its way. That's typically about 500 KB,
+or 6,000 to 8,000 short lines, which takes over a minute at 100 lines a second. It can be several
+megabytes if the lines are long, or if your system has enlarged its receive buffer. So read ahead of what
+you draw: take messages off the connection as fast as they come, and queue or drop the output yourself.
 
 ## What's proved, and what's tested
 

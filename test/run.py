@@ -7,6 +7,7 @@ import contextlib
 import itertools
 import json
 import os
+import pathlib
 import socket
 import subprocess
 import time
@@ -67,6 +68,18 @@ class Client:
     def close(self):
         self.lines.close()
         self.socket.close()
+
+
+def session_in_the_readme():
+    readme = (pathlib.Path(__file__).parent.parent / "README.md").read_bytes()
+    shown = [line.lstrip() for line in readme.splitlines(keepends=True) if line.startswith((b"    > ", b"    < "))]
+    assert shown
+    with socket.create_connection(("127.0.0.1", PORT), timeout=30) as connection, connection.makefile("rb") as lines:
+        for line in shown:
+            if line.startswith(b">"):
+                connection.sendall(line[2:])
+            else:
+                assert lines.readline() == line[2:], line
 
 
 COUNTER = """let total = 0
@@ -456,6 +469,7 @@ def client_that_stops_reading():
 
 def main():
     with running_server() as server:
+        session_in_the_readme()
         newcomers_beside_busy_sessions()
         many_sessions()
         inspected_race()
