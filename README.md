@@ -250,118 +250,63 @@ or 6,000 to 8,000 short lines, which takes over a minute at 100 lines a second. 
 megabytes if the lines are long, or if your system has enlarged its receive buffer. So read ahead of what
 you draw: take messages off the connection as fast as they come, and queue or drop the output yourself.
 
-## What's proved, and what's tested
+## What's proved, and what's only tested
 
+The proofs are about the debugger's rules. What scripts compute, and what replies show, are only tested.
 Each proof is about code that returns. A panic, or a limit on a session's memory or time, ends that
 connection with its calls unanswered, and no proof rules those out.
 
-**Steps and breakpoints.** Proved:
+### Proved
 
-- A `run` of a stopped thread that hasn't failed is accepted, and begins the step that it asked for.
-- A `pause` of a running thread is accepted, and stops it.
-- A step over never stops deeper in the stack than it began, except for a breakpoint, an error or a
-  pause, which may be another member's. It never runs on once the call that it began in has returned.
-- A thread that arrives at a statement stops for a breakpoint just when that line has one, and its
-  condition is absent, true or broken.
-- If the condition was false, and only then, the thread gets a second check, which no stop or resume
-  takes away. When its turn comes, it stops just when the line then has a breakpoint whose condition is
-  absent, true or broken, and otherwise moves. It gets no third check.
+`stet prove --list-claims` gives the exact claims. These are the main ones.
 
-Which line a thread is on, which lines your calls leave with breakpoints, and what a condition evaluates
-to, are only tested.
+- **Steps.** A step over never stops deeper in the stack than it began, except for a breakpoint, an error
+  or a pause, which may be another member's. A running thread can always be paused, and a stopped one
+  that hasn't failed can always be run.
+- **Breakpoints.** A thread that arrives at a statement stops for a breakpoint just when that line has
+  one whose condition is absent, true or broken. A false condition earns one second check, which no stop
+  or resume takes away.
+- **Running together.** A `run_all` resumes just its members, and once one stops, none is running.
+  Stopping and resuming change no variable, and not which thread moved last.
+- **Handles.** A handle is refused once its thread resumes, and never works again. Until then it names
+  the same scope, part or expression. Opening one never runs a script's function.
+- **Inspecting.** `threads`, `stack`, `variables`, `evaluate` and any refused call leave the globals, the
+  threads, the breakpoints and the order of turns as they were. So a script computes the same for the
+  same other calls, with the same number of turns between them.
+- **Replies.** Each request that the server takes up earns exactly one reply with its id. Only an
+  accepted `run` or `run_all` waits for it, until the last of its threads stops running.
+- **Endless scripts.** Every turn ends, and so does every `evaluate` whose expression has compiled. That
+  rests on each function and loop beginning with a statement, which is checked on every `load`. While no
+  new thread is started, one that stays running makes at least one of any 32 moves. The server looks for
+  calls at least once in 10,000 turns.
+- **Limits.** No turn leaves a thread's values over their limit on size, and nor do its kept values pass
+  theirs. An `evaluate` is refused for too much work only once its count has reached the limit.
 
-**Running together.** Proved:
+Nothing is proved about how long a turn or an answer takes. Inspecting takes time, so it can change how
+many turns go by before a later call, as "The language" describes.
 
-- A `run_all` that has been read is accepted just when it has members, each is listed once and can go
-  on, and any `thread` is one of them. It resumes just those, and only `thread` takes the step.
-- Once one member stops, no member is running, and only a `run` or a `run_all` makes one run again.
-- A `run_all` is open for just as long as one of its members is running.
-- `pause_all` stops every running thread with the reason `pause`, and leaves the others as they were.
-- Stopping and resuming change no global, no thread's calls or locals, and not which thread moved
-  last. Nor does a stop at a breakpoint's second check. Steps and breakpoints have no say in what a
-  thread's move computes or prints.
+### Only tested
 
-That a whole race then comes out the same is only tested. So are the `finished` events, a result's
-`cause` and `threads`, the order of replies, and which error a refused call gets.
+- **What scripts compute and show.** This includes which line a thread is on, which lines have
+  breakpoints, what a condition evaluates to, just where a step ends, and what `variables` lists. Random
+  scripts are compared with a separate plain interpreter, alone and as racing threads that are stepped,
+  paused, killed and inspected. They use every type of value, but of the operators only `+`, `-`, `%`,
+  `<`, `==`, `and` and `or`. The other operators, calls with several arguments, and the wording of errors
+  have example tests.
+- **Whole races.** Random races come out the same however they're stopped together, and whether or not
+  they have conditions that stay false. No thread in them passes a true condition without one stop.
+- **Calls from `evaluate`.** On random scripts, a call gives a real thread's value or message, and the
+  plain interpreter's value. Other tests cover its `compile_error`s, its dropped prints, which values are
+  kept, and that one is accepted whenever it fits.
+- **Replies and events.** Tests cover the JSON, what each reply and event says, their order, and which
+  error a refused call gets. They also show that every line that arrives is taken up, and that no thread
+  moves between lines that are read together.
+- **Sizes, work and load.** Tests cover how size and work are counted, the other limits and the timeouts.
+  test/run.py drives the built server with many sessions, and with each at its limits.
+- **Slow readers.** On a simulated network, a slow reader keeps its session and loses nothing, and others
+  are served meanwhile. slow/readers.py tries that in real time.
 
-**Handles.** Proved:
+These commands check all of it, apart from slow/readers.py, which takes about three minutes by itself.
 
-- Only a stopped thread has handles, so a `run` or a `run_all` that's accepted leaves the threads that
-  it resumes with none. A handle that's gone never comes back, and `variables` refuses it.
-- For as long as its thread stays stopped, a handle names the same scope, part or expression. Other
-  threads' turns don't change that thread's calls or locals.
-- `variables` never runs a script's function.
-- A value that's kept for a handle stays until another comes with that handle, or the handle goes. One
-  thread's kept values never pass size 200,000, and a refused `evaluate` changes no handle.
-
-What `variables` shows is only tested. So are which expressions have their values kept, and that an
-`evaluate` is accepted whenever its value fits. Any other handle finds its value again for each
-`variables`. So once another thread changes a global, it may show something else, or be refused with
-`value_gone`.
-
-**Inspecting.** Proved:
-
-- `threads`, `stack`, `variables` and `evaluate` leave the globals, the threads, the breakpoints and
-  whose turn is next exactly as they were. So does any call that's refused.
-- What a later call or turn does to those doesn't depend on what was inspected before.
-- No thread takes a turn while the server answers a batch of lines that it has read.
-
-So a script computes the same for the same other calls, with the same number of turns between them.
-That's where the proof stops: inspecting takes time, and so can change how many turns go by before a
-later call, as "The language" describes. It's only tested that the lines read together make one batch.
-
-**Calling functions from `evaluate`.** Proved:
-
-- Whatever the functions assign, the session's globals and threads stay as they were.
-- Once it has compiled, an expression always comes to an end, even if a function would never return.
-- A call is refused for too much work only once the count has reached 10,000,000 units. From then on,
-  it starts no new statement.
-
-That a call gives a thread's value or message is only tested, on random scripts, against both a real
-thread and a separate plain interpreter. So are the `compile_error`s, and that prints are dropped. So is
-the counting: that an expression's calls share one count from zero, what each statement adds to it, and
-how long it takes to reach the limit.
-
-**Replies.** Proved:
-
-- Each request that the server takes up is carried out once, and earns exactly one reply with its id.
-  Only a `run` or a `run_all` that's accepted waits for its reply, which it gets as the last of its
-  threads stops running.
-- Each reply is sent once, and before the server next waits for input, unless the connection ends
-  first. It may wait for the other calls that were read with its own.
-
-That the server takes up every line that has arrived is only tested. So are finding a line's id, what a
-reply says, and reading and writing JSON.
-
-**Taking turns.** Proved:
-
-- Every turn ends, whatever the script does. That rests on each function and loop beginning with a
-  statement, which is checked at run time, on every `load`.
-- While no new thread is started, one that stays running makes at least one of any 32 moves. Every
-  turn is a move, unless it stops its thread at a breakpoint's second check.
-- While a thread is running, the server alternates between answering the calls that have come, and
-  taking from 1 to 10,000 turns. If none have come, it asks to wait at most 1 ms for one.
-
-How long a turn or an answer takes isn't proved. Slow `evaluate`s that are sent together, or a client
-that doesn't read, can hold up that session's threads for many seconds.
-
-**A thread's size.** Proved: a thread begins within the limit on the size of its values, and no turn
-leaves it over that, even after an error. A statement may hold more while it runs. How a value's size
-is measured, and how much memory that takes, are only tested.
-
-**Only tested:**
-
-- What scripts compute, the lines and variables that are shown, and just where steps and conditional
-  breakpoints stop. Random scripts are compared with a separate plain interpreter, alone and as three
-  or more racing threads that are run singly and together, stepped, paused, killed and inspected
-  through handles. They use every type of value, but of the operators only `+`, `-`, `%`, `<`, `==`,
-  `and` and `or`. The others, calls with several arguments, and the wording of errors have example tests.
-- That racing threads give the same output whether or not they have conditions that stay false.
-- That what racing threads print never shows a true condition without a stop for it, or two stops.
-- That a slow reader keeps its session and loses nothing, on a simulated network. slow/readers.py, which
-  the gate doesn't run, tries that in real time.
-- The JSON, the other limits, the timeouts, and that a session is served while others loop forever or
-  stop reading. test/run.py drives the built server with many threads and sessions, with a race under
-  heavy inspection, with one that's stopped together again and again, with the largest script, stack,
-  value and `run_all`, with evaluated calls that never return or that give 3,000 rows, and with a
-  session whose threads, breakpoints and handles are all at their limits.
+    stet prove --thorough
+    stet test --thorough --scripts
