@@ -70,6 +70,11 @@ pub fn CallStack.advance(
   edit globals: Globals,
   edit printed: List<Text>,
 ) -> Progress fails ScriptError {
+  claim terminates
+  claim if (old self).is_within_limit() {
+    @is_within_limit() or (succeeds and result is :finished(_))
+  }
+
   // Threads share the metered code, since a second copy of it made them slower.
   var meter = Meter { is_on: false }
   @advance_metered(functions, edit globals, edit printed, edit meter)

@@ -84,6 +84,13 @@ fn Debugger.advance(edit self, id: ThreadId) {
   current.advance(@script.functions, @breakpoints, edit @script.globals, edit printed)
   is_running = current.state is :running(_)
   for text in take printed { @notices.push(:output(id, text)) }
+
+  // Saying how this thread's move has left things keeps the search for Debugger's claims short.
+  prove @differs_only_in(old self, id) and run == (old self).run_of(id)
+  prove if is_running { @run_of(id) == run } else { @run_of(id) is none }
+  prove @reason_of(id) != :held
+  prove if @is_stopped(id) and run?.step is none { @reason_of(id) is some(:breakpoint | :error) }
+
   if not is_running { _ = @hold_others_and_report(id, run) }
 
   // A turn moves no other thread. Saying so keeps the search for the claims above short.
