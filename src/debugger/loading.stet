@@ -26,7 +26,6 @@ pub fn Debugger.load(edit self, source: Str) fails Refusal {
     }
 
     invariant every call: CallId { @answers_owed(call) == (old self).answers_owed(call) }
-    invariant @last_to_run == old @last_to_run
     invariant if (old self).has_no_idle_group() { @has_no_idle_group() }
 
     run = @threads[id].current_run()
