@@ -1,10 +1,10 @@
 // The lines where threads stop, and the conditions on them.
+import ./client_expressions { Condition }
 import ./compiler { Script }
 import ./globals { Globals }
 import ./operators { truth_of }
 import ./refusal { Refusal }
 import ./value { Value }
-import ./client_expressions { Condition }
 
 const max_breakpoints = 1000
 

@@ -3,8 +3,8 @@
 // Every handle has a target, which says where its value came from. A handle shows its kept value if
 // it has one, and otherwise whatever is at its target now, which costs little however large that
 // is.
-import ./refusal { Refusal }
 import ./kept_values { KeptValues }
+import ./refusal { Refusal }
 import ./thread { ThreadId }
 import ./value { Key, Value }
 

@@ -1,12 +1,12 @@
 // The calls that look at a stopped thread. They only read the debugger.
 import json { Json }
 import ./call_stack { CallStack, Frame }
+import ./client_expressions { evaluate_with_calls, evaluate_without_calls }
 import ./debugger { Debugger }
 import ./handles { Handle, Handles, Origin, Target }
 import ./refusal { Refusal }
 import ./thread { ThreadId }
 import ./value { Key, Value }
-import ./client_expressions { evaluate_with_calls, evaluate_without_calls }
 
 pub data FrameView { frame: Int, function: Text, line: Int, locals: Handle }
 pub data StackView { frames: List<FrameView>, globals: Handle }

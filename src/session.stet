@@ -1,5 +1,6 @@
 // One client's debugging session: it turns calls into replies, and never waits.
 import json { RawJson }
+import ./client_expressions { evaluate_without_calls }
 import ./compiler { Script }
 import ./debugger { Debugger }
 import ./handles { Handles }
@@ -7,7 +8,6 @@ import ./inspection { evaluate_globally, evaluate_in_frame, expand, list_stack }
 import ./protocol { Call, CallId, Message }
 import ./refusal { Refusal }
 import ./thread { ThreadId }
-import ./client_expressions { evaluate_without_calls }
 
 pub type Session {
   debugger: Debugger = Debugger.new(),
